@@ -1,0 +1,24 @@
+# Notes
+
+## Open questions
+- **Which 30/360 is meant?** The US and bond-basis forms count the end of a month differently
+  depending on when the period began, so a split period would give other bookings, which the spec
+  forbids. The package uses 30E/360, where a 31st always counts as the 30th. Bond basis gives one
+  day more for a period that starts before a 30th and ends on a 31st, and otherwise agrees.
+- **Can a rate be negative?** The spec doesn't say, but rebates on hard-to-borrow securities often
+  are, so it can. Amounts are then rounded toward zero and the carry is negative, so "less than one
+  minor unit" is read as its size.
+- **Is a day that the calendar leaves out lost, or moved to another day?** It's lost, since a day's
+  amount may depend only on that day and its carry. Under 30/360, leaving out the last day of
+  February loses the two or three days that it counts for.
+
+## Rules that must always hold
+1. The daily amounts add up to the period total.
+2. The carried remainder is less than one minor unit.
+3. No fraction is lost or made up: what's booked plus what's carried out is exactly what was
+   carried in plus what was earned.
+4. A day's amount depends only on the day and what was carried into it, so splitting a period in
+   two gives the same bookings.
+5. A calculation whose product won't fit in 128 bits is refused and never wrapped, and one that
+   fits is never refused for its size.
+6. Every day of the period is booked once, and a day that the calendar leaves out earns nothing.

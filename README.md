@@ -1,0 +1,3 @@
+# accrual
+
+A Stet package that accrues securities-lending fees and cash-collateral rebates exactly, day by day.

@@ -1,0 +1,5 @@
+// Accrues securities-lending fees and cash-collateral rebates exactly, day by day.
+
+pub module
+
+must be proved
