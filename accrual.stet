@@ -3,3 +3,7 @@
 pub module
 
 must be proved
+
+import ./src/day_count
+
+pub type DayCount = day_count.DayCount
