@@ -1,0 +1,75 @@
+// Multiplies quantity, price, rate and time with no rounding, and splits the product into whole
+// minor units and a fraction to carry.
+import u128 { U128 }
+import ./day_count { ticks_per_year }
+
+// A number of shares or bonds.
+pub type Quantity = Int where it >= 0
+
+// The value of one share or bond in minor units, so $187.255 is 18_725.5.
+pub type Price = Decimal(6) where it >= 0
+
+// A yearly rate in basis points, so 0.375% is 37.5. It may be negative.
+pub type BasisPoints = Decimal(4)
+
+// Fractions of a minor unit are counted in parts. One part is what the smallest step of a price
+// earns in one tick at the smallest step of a rate, so every product is a whole number of parts.
+pub const parts_per_unit: i128 = i128(price_steps_per_unit) * rate_steps_per_whole * ticks_per_year
+
+const price_steps_per_unit = 1_000_000
+const rate_steps_per_whole = 10_000 * 10_000
+
+// A fraction of a minor unit that has been earned but not yet booked. It's the same under every day
+// count, so it can follow a loan whose terms change.
+pub type Carry { pub readonly parts: i128 } where -parts_per_unit < parts < parts_per_unit
+
+// The carry that a new loan starts with.
+pub fn Carry.zero() -> Carry {
+  claim result.parts == 0
+
+  Carry { parts: 0 }
+}
+
+// A signed number of parts, which has all 128 bits for its size.
+pub type Earnings { is_negative: Bool, size: U128 }
+
+pub spec fn Earnings.parts(self) -> Int {
+  if @is_negative { -@size.value() } else { @size.value() }
+}
+
+pub spec fn fits_128_bits(n: Int) -> Bool { -(1 << 128) < n < 1 << 128 }
+
+// Returns what a holding earns in a number of ticks, or none if that doesn't fit in 128 bits.
+pub fn Earnings.of(quantity: Quantity, price: Price, rate: BasisPoints, ticks: Size) -> Earnings? {
+  spec product = quantity * price.units * rate.units * ticks
+
+  claim (result is not none) == fits_128_bits(product)
+  claim if result is some(earnings) { earnings.parts() == product }
+
+  // Neither pair can overflow, so only the whole product can be too large.
+  value = u128.mul_wide(u64(quantity), u64(price.units))
+  rate_by_time = u128.mul_wide(u64(i128(rate.units).abs()), u64(ticks))
+  Earnings { is_negative: rate < 0, size: try value.checked_mul(rate_by_time) }
+}
+
+pub data Settlement { amount: Int, carry: Carry }
+
+// Adds a carry to these earnings. The sum is rounded toward zero, and the rest is the new carry.
+pub fn Earnings.settle(self, carry: Carry) -> Settlement {
+  claim result.amount == (carry.parts + @parts()) / parts_per_unit
+  claim result.carry.parts == (carry.parts + @parts()) % parts_per_unit
+
+  // The sum may not fit in 128 bits, so the whole units come out before the carry goes in.
+  (quotient, remainder) = @size.divmod(u128.wrap(parts_per_unit)) else never
+  sign = if @is_negative { -1 } else { 1 }
+  var units = Int(quotient.low), parts = remainder.wrap_to_i128() + sign * carry.parts
+  if parts >= parts_per_unit {
+    units += 1
+    parts -= parts_per_unit
+  } else if parts < 0 and units > 0 {
+    units -= 1
+    parts += parts_per_unit
+  }
+
+  Settlement { amount: sign * units, carry: Carry { parts: sign * parts } }
+}
