@@ -73,3 +73,12 @@ pub fn Earnings.settle(self, carry: Carry) -> Settlement {
 
   Settlement { amount: sign * units, carry: Carry { parts: sign * parts } }
 }
+
+// If a period's product fits, then so does that of any part of it.
+pub proof fn less_time_fits(parts_per_tick: Int, fewer: Int, more: Int) {
+  require 0 <= fewer <= more
+
+  claim if fits_128_bits(parts_per_tick * more) { fits_128_bits(parts_per_tick * fewer) }
+
+  prove parts_per_tick.abs() * fewer <= parts_per_tick.abs() * more
+}
