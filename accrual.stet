@@ -24,8 +24,8 @@ pub data Loan { quantity: Quantity, price: Price, rate: BasisPoints, day_count: 
 // The days from `start` up to but not including `end`, so one period's end is the next one's start.
 pub data Period { start: Date, end: Date }
 
-// One day's amount in minor units, and what's carried out of that day.
-pub data Booking { date: Date, amount: Int, carry: Carry }
+// One day: what the calendar said of it, its amount in minor units, and what's carried out of it.
+pub data Booking { date: Date, is_accruing: Bool, amount: Int, carry: Carry }
 
 // A period's total in minor units, a booking for each of its days, and the next period's carry.
 pub type Accrual {
@@ -49,11 +49,25 @@ pub Refusal is Shown {
 
 // Accrues every day of a period. `carry_in` is the last period's carry, or Carry.zero() at first.
 pub fn accrue(loan: Loan, period: Period, carry_in: Carry) -> Accrual fails Refusal {
-  spec all_ticks = ticks_between(loan.day_count, epoch_day(period.start), epoch_day(period.end))
+  claim if succeeds { result.bookings.all(booking => booking.is_accruing) }
+
+  accrue_on(loan, period, carry_in, _ => true)
+}
+
+// Accrues just the days for which `calendar` returns true. The others book 0 and pass their carry
+// on. The calendar is asked once about each day, in order. If it fails, so does this call.
+pub fn accrue_on<E>(
+  loan: Loan,
+  period: Period,
+  carry_in: Carry,
+  calendar: readonly fn(Date) -> Bool fails E,
+) -> Accrual fails Refusal | E {
+  spec all_ticks = loan.ticks_between(epoch_day(period.start), epoch_day(period.end), calendar)
   spec earned = loan.parts_per_tick() * all_ticks
 
   claim (fails :ends_before_start) == (period.end < period.start)
-  claim (fails :too_large) == (period.start <= period.end and not fits_128_bits(earned))
+  claim if fails :too_large { not fits_128_bits(earned) }
+  claim if succeeds { fits_128_bits(earned) }
 
   // No fraction is lost or made up.
   claim if succeeds {
@@ -61,33 +75,36 @@ pub fn accrue(loan: Loan, period: Period, carry_in: Carry) -> Accrual fails Refu
   }
 
   claim if succeeds { has_each_day(result.bookings, period) }
+  claim if succeeds { follows_calendar(result.bookings, calendar) }
   claim if succeeds { is_booked_day_by_day(result.bookings, loan, carry_in) }
   claim if succeeds { result.carry == carry_after(result.bookings, carry_in) }
 
   proof time.epoch_day_is_monotonic(period.end, period.start)
-  if period.end < period.start { fail :ends_before_start }
+  if period.end < period.start { fail Refusal.ends_before_start }
 
   first = period.start.day_number()
   var bookings = List<Booking>(), carry = carry_in, period_ticks = 0
   for day in first..period.end.day_number() {
     spec due = carry_in.parts + loan.parts_per_tick() * period_ticks
 
-    invariant period_ticks == ticks_between(loan.day_count, first, day)
+    invariant period_ticks == loan.ticks_between(first, day, calendar)
     invariant 0 <= period_ticks <= (day - first) * ticks_per_year
     invariant bookings.size == day - first
     invariant every at, booking in bookings { booking.date == date_of_epoch_day(first + at) }
     invariant bookings.sum(booking => booking.amount) == due / parts_per_unit
     invariant carry.parts == due % parts_per_unit
     invariant carry == carry_after(bookings, carry_in)
+    invariant follows_calendar(bookings, calendar)
     invariant is_booked_day_by_day(bookings, loan, carry_in)
 
     date = Date.from_day_number(day)
-    ticks = ticks_on(loan.day_count, date)
+    is_accruing = calendar(date)
+    ticks = if is_accruing { ticks_on(loan.day_count, date) } else { 0 }
     proof less_time_fits(loan.parts_per_tick(), ticks, all_ticks)
     settled = loan.earnings(ticks).settle(carry)
     carry = settled.carry
     period_ticks += ticks
-    bookings.push(Booking { date, amount: settled.amount, carry })
+    bookings.push(Booking { date, is_accruing, amount: settled.amount, carry })
   }
 
   // The total comes from the whole period's product, and not from adding up the days.

@@ -75,3 +75,67 @@ test "a single day that's too large is refused" {
   huge = Loan { ..million, quantity: Int.max_value(), price: Price.units(Int.max_value()) }
   expect accrue(huge, between("2027-01-01", "2027-01-02"), Carry.zero()) fails :too_large
 }
+
+fn is_weekday(day: Date) -> Bool { day.weekday() <= 5 }
+
+test "a day that the calendar leaves out books nothing, and passes its carry on" {
+  accrued = accrue_on(million, between("2027-01-08", "2027-01-12"), Carry.zero(), is_weekday)
+  expect accrued.amounts() == [2777, 0, 0, 2778]
+  expect accrued.total == 5555
+  expect accrued.bookings.map(booking => booking.is_accruing) == [true, false, false, true]
+  expect accrued.bookings[2].carry == accrued.bookings[0].carry
+}
+
+test "under 30/360, a day that's left out takes all the days that it counts for" {
+  // February 28, 2027 is a Sunday.
+  loan = Loan { ..million, rate: 360, day_count: :thirty_360 }
+  expect accrue_on(loan, between("2027-02-26", "2027-03-02"), Carry.zero(), is_weekday).amounts()
+    == [10_000, 0, 0, 10_000]
+}
+
+test "days that are left out don't count toward the 128 bits" {
+  huge = Loan { ..million, quantity: 1_000_000_000_000_000_000, rate: 360 }
+  expect accrue_on(huge, between("2027-01-08", "2027-01-12"), Carry.zero(), is_weekday).total
+    == 2_000_000_000_000_000_000
+}
+
+data UnknownYear { year: Int }
+
+fn is_open_in_2027(day: Date) -> Bool {
+  if day.year != 2027 { fail UnknownYear { year: day.year } }
+  is_weekday(day)
+}
+
+test "a calendar's own failure reaches the caller" {
+  expect accrue_on(
+    million,
+    between("2027-12-30", "2028-01-01"),
+    Carry.zero(),
+    is_open_in_2027,
+  ).total == 5555
+  expect accrue_on(
+    million,
+    between("2027-12-30", "2028-01-02"),
+    Carry.zero(),
+    is_open_in_2027,
+  ) fails UnknownYear { year: 2028 }
+}
+
+port Exchange {
+  is_open(day: Date) readonly -> Bool
+}
+
+type FakeExchange { holiday: Date }
+
+FakeExchange is Exchange {
+  fn is_open(self, day: Date) -> Bool { day != @holiday }
+}
+
+with Exchange = FakeExchange { holiday: date("2027-01-18") }
+
+test "a calendar behind a port is asked once about each day, in order" {
+  period = between("2027-01-17", "2027-01-20")
+  accrued = accrue_on(million, period, Carry.zero(), day => Exchange.is_open(day))
+  expect accrued.amounts() == [2777, 0, 2778]
+  expect Exchange.is_open.calls.map(call => call.args.day.day) == [17, 18, 19]
+}

@@ -3,9 +3,21 @@ part of accrual
 
 pub spec fn Loan.parts_per_tick(self) -> Int { @quantity * @price.units * @rate.units }
 
-// The share of a year from one day number up to another.
-pub spec fn ticks_between(convention: DayCount, first: Int, end: Int) -> Int {
-  range_list(first, end).sum(day => day_ticks(convention, date_of_epoch_day(day)))
+// The share of a year that accrues from one day number up to another.
+pub spec fn Loan.ticks_between<E>(
+  self,
+  first: Int,
+  end: Int,
+  calendar: fn(Date) -> Bool fails E,
+) -> Int {
+  range_list(first, end).sum(day => {
+    date = date_of_epoch_day(day)
+    if calendar(date) returns true { day_ticks(@day_count, date) } else { 0 }
+  })
+}
+
+pub spec fn follows_calendar<E>(bookings: [Booking], calendar: fn(Date) -> Bool fails E) -> Bool {
+  every booking in bookings { booking.is_accruing == (calendar(booking.date) returns true) }
 }
 
 // There's one booking for each day of the period, in order.
@@ -19,7 +31,8 @@ pub spec fn has_each_day(bookings: [Booking], period: Period) -> Bool {
 pub spec fn is_booked_day_by_day(bookings: [Booking], loan: Loan, carry_in: Carry) -> Bool {
   every at, booking in bookings {
     carried = if at == 0 { carry_in } else { bookings[at - 1].carry }
-    due = carried.parts + loan.parts_per_tick() * day_ticks(loan.day_count, booking.date)
+    ticks = if booking.is_accruing { day_ticks(loan.day_count, booking.date) } else { 0 }
+    due = carried.parts + loan.parts_per_tick() * ticks
     booking.amount == due / parts_per_unit and booking.carry.parts == due % parts_per_unit
   }
 }
