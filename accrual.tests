@@ -139,3 +139,15 @@ test "a calendar behind a port is asked once about each day, in order" {
   expect accrued.amounts() == [2777, 0, 2778]
   expect Exchange.is_open.calls.map(call => call.args.day.day) == [17, 18, 19]
 }
+
+test "splitting a period anywhere gives the same bookings" {
+  loan = Loan { ..million, rate: each(37.5, -1250.0625), day_count: each(DayCount.all) }
+  period = between("2027-12-28", "2028-03-02")
+  whole = accrue_on(loan, period, Carry.zero(), is_weekday)
+  for middle in period.start.through(period.end) {
+    early = accrue_on(loan, Period { ..period, end: middle }, Carry.zero(), is_weekday)
+    late = accrue_on(loan, Period { ..period, start: middle }, early.carry, is_weekday)
+    expect early.bookings + late.bookings == whole.bookings
+    expect early.total + late.total == whole.total and late.carry == whole.carry
+  }
+}

@@ -1,0 +1,58 @@
+// Rules that compare several calls. Nothing imports this file, which is only here to be proved.
+import time { Date, epoch_day }
+import ./accrual { Booking, Carry, Loan, Period, accrue_on, carry_after, is_booked_day_by_day }
+import ./src/fixed_point { less_time_fits }
+
+// If a period can be accrued, then so can its two halves, and they give the same bookings.
+pub proof fn splitting_changes_nothing(
+  loan: Loan,
+  period: Period,
+  middle: Date,
+  carry_in: Carry,
+  calendar: readonly fn(Date) -> Bool,
+) {
+  require period.start <= middle <= period.end
+
+  claim if accrue_on(loan, period, carry_in, calendar) returns whole {
+    early = accrue_on(loan, Period { ..period, end: middle }, carry_in, calendar)
+    late = accrue_on(loan, Period { ..period, start: middle }, early.carry, calendar)
+    early.bookings + late.bookings == whole.bookings
+      and early.total + late.total == whole.total
+      and late.carry == whole.carry
+  }
+
+  time.epoch_day_is_monotonic(middle, period.start)
+  time.epoch_day_is_monotonic(period.end, middle)
+  all_ticks = loan.ticks_between(epoch_day(period.start), epoch_day(period.end), calendar)
+  early_ticks = loan.ticks_between(epoch_day(period.start), epoch_day(middle), calendar)
+  late_ticks = loan.ticks_between(epoch_day(middle), epoch_day(period.end), calendar)
+  prove early_ticks + late_ticks == all_ticks
+  less_time_fits(loan.parts_per_tick(), early_ticks, all_ticks)
+  less_time_fits(loan.parts_per_tick(), late_ticks, all_ticks)
+  if accrue_on(loan, period, carry_in, calendar) returns whole {
+    early = accrue_on(loan, Period { ..period, end: middle }, carry_in, calendar)
+    late = accrue_on(loan, Period { ..period, start: middle }, early.carry, calendar)
+    bookings_join(early.bookings, late.bookings, loan, carry_in)
+    same_days_book_the_same(early.bookings + late.bookings, whole.bookings, loan, carry_in)
+  }
+}
+
+proof fn bookings_join(early: [Booking], late: [Booking], loan: Loan, carry_in: Carry) {
+  require is_booked_day_by_day(early, loan, carry_in)
+  require is_booked_day_by_day(late, loan, carry_after(early, carry_in))
+
+  claim is_booked_day_by_day(early + late, loan, carry_in)
+}
+
+proof fn same_days_book_the_same(a: [Booking], b: [Booking], loan: Loan, carry_in: Carry) {
+  require a.size == b.size
+  require every at in 0..a.size {
+    a[at].date == b[at].date and a[at].is_accruing == b[at].is_accruing
+  }
+
+  require is_booked_day_by_day(a, loan, carry_in), is_booked_day_by_day(b, loan, carry_in)
+
+  claim a == b
+
+  prove every at in 0..a.size { a[at] == b[at] }
+}
