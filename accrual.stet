@@ -74,6 +74,7 @@ pub fn accrue_on<E>(
     result.total * parts_per_unit + result.carry.parts == carry_in.parts + earned
   }
 
+  claim if succeeds { result.total == (carry_in.parts + earned) / parts_per_unit }
   claim if succeeds { has_each_day(result.bookings, period) }
   claim if succeeds { follows_calendar(result.bookings, calendar) }
   claim if succeeds { is_booked_day_by_day(result.bookings, loan, carry_in) }

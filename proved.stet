@@ -1,6 +1,11 @@
-// Rules that compare several calls. Nothing imports this file, which is only here to be proved.
-import time { Date, epoch_day }
-import ./accrual { Booking, Carry, Loan, Period, accrue_on, carry_after, is_booked_day_by_day }
+// Rules that follow from the package's claims. This file is only here to be proved.
+part proofs/lemmas
+
+import time { Date, date_of_epoch_day, epoch_day }
+import ./accrual {
+  Booking, Carry, Loan, Period, accrue, accrue_on, carry_after, is_booked_day_by_day,
+}
+import ./src/day_count { day_ticks, thirty_360_position, ticks_per_year }
 import ./src/fixed_point { less_time_fits }
 
 // If a period can be accrued, then so can its two halves, and they give the same bookings.
@@ -37,22 +42,53 @@ pub proof fn splitting_changes_nothing(
   }
 }
 
-proof fn bookings_join(early: [Booking], late: [Booking], loan: Loan, carry_in: Carry) {
-  require is_booked_day_by_day(early, loan, carry_in)
-  require is_booked_day_by_day(late, loan, carry_after(early, carry_in))
-
-  claim is_booked_day_by_day(early + late, loan, carry_in)
+// Whatever is carried in, nobody pays on a day that doesn't accrue, or pays in the wrong direction.
+pub proof fn no_wrong_charge(
+  loan: Loan,
+  period: Period,
+  carry_in: Carry,
+  calendar: readonly fn(Date) -> Bool,
+) {
+  claim if accrue_on(loan, period, carry_in, calendar) returns accrued {
+    every booking in accrued.bookings {
+      (if not calendar(booking.date) { booking.amount == 0 })
+        and (if loan.rate >= 0 { booking.amount >= 0 })
+        and (if loan.rate <= 0 { booking.amount <= 0 })
+    }
+  }
 }
 
-proof fn same_days_book_the_same(a: [Booking], b: [Booking], loan: Loan, carry_in: Carry) {
-  require a.size == b.size
-  require every at in 0..a.size {
-    a[at].date == b[at].date and a[at].is_accruing == b[at].is_accruing
+// A new loan's total is what you'd work out by hand, rounded toward zero. This doesn't mention
+// ticks or parts, so it would catch a slip in their scale.
+pub proof fn total_is_the_textbook_one(loan: Loan, period: Period) {
+  // A price has six places, a rate has four, and a basis point is 1/10,000.
+  yearly = loan.quantity * loan.price.units * loan.rate.units
+  scale = 1_000_000 * 10_000 * 10_000
+  (start, end) = (period.start, period.end)
+  actual_days = time.days_between(start, end)
+  thirty_360_days = 360 * (end.year - start.year)
+    + 30 * (end.month - start.month)
+    + min(end.day, 30)
+    - min(start.day, 30)
+
+  claim if accrue(loan, period, Carry.zero()) returns accrued {
+    match loan.day_count {
+      :actual_360 => accrued.total == yearly * actual_days / (scale * 360)
+      :actual_365 => accrued.total == yearly * actual_days / (scale * 365)
+      :thirty_360 => accrued.total == yearly * thirty_360_days / (scale * 360)
+      :actual_actual => true  // Its period's formula is only tested.
+    }
   }
 
-  require is_booked_day_by_day(a, loan, carry_in), is_booked_day_by_day(b, loan, carry_in)
-
-  claim a == b
-
-  prove every at in 0..a.size { a[at] == b[at] }
+  time.epoch_day_is_monotonic(end, start)
+  time.epoch_day_round_trip(start)
+  time.epoch_day_round_trip(end)
+  if start <= end {
+    ticks_add_up(loan, epoch_day(start), epoch_day(end))
+    ticks = loan.ticks_between(epoch_day(start), epoch_day(end), _ => true)
+    prove if loan.day_count is :thirty_360 { ticks == thirty_360_days * (ticks_per_year / 360) }
+    prove if loan.day_count is :thirty_360 {
+      yearly * ticks == yearly * thirty_360_days * (ticks_per_year / 360)
+    }
+  }
 }

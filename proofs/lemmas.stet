@@ -1,0 +1,66 @@
+// The inductions that the rules in proved.stet rest on.
+part of proved
+
+proof fn bookings_join(early: [Booking], late: [Booking], loan: Loan, carry_in: Carry) {
+  require is_booked_day_by_day(early, loan, carry_in)
+  require is_booked_day_by_day(late, loan, carry_after(early, carry_in))
+
+  claim is_booked_day_by_day(early + late, loan, carry_in)
+}
+
+proof fn same_days_book_the_same(a: [Booking], b: [Booking], loan: Loan, carry_in: Carry) {
+  require a.size == b.size
+  require every at in 0..a.size {
+    a[at].date == b[at].date and a[at].is_accruing == b[at].is_accruing
+  }
+
+  require is_booked_day_by_day(a, loan, carry_in), is_booked_day_by_day(b, loan, carry_in)
+
+  claim a == b
+
+  prove every at in 0..a.size { a[at] == b[at] }
+}
+
+spec fn position_of(date: Date) -> Int { thirty_360_position(date.year, date.month, date.day) }
+
+proof fn ticks_add_up(loan: Loan, first: time.DayNumber, end: time.DayNumber) {
+  require first <= end
+  decreases end - first
+
+  ticks = loan.ticks_between(first, end, _ => true)
+  claim if loan.day_count is :actual_360 { ticks == (end - first) * (ticks_per_year / 360) }
+  claim if loan.day_count is :actual_365 { ticks == (end - first) * (ticks_per_year / 365) }
+  claim if loan.day_count is :thirty_360 {
+    ticks
+      == (position_of(date_of_epoch_day(end)) - position_of(date_of_epoch_day(first)))
+        * (ticks_per_year / 360)
+  }
+
+  if first < end {
+    ticks_add_up(loan, first, end - 1)
+    time.date_round_trip_from_day(end - 1)
+    time.date_round_trip_from_day(end)
+    one_day_under_30_360(date_of_epoch_day(end - 1), date_of_epoch_day(end))
+  }
+}
+
+proof fn one_day_under_30_360(date: Date, next: Date) {
+  require epoch_day(next) == epoch_day(date) + 1
+
+  claim day_ticks(:thirty_360, date)
+    == (position_of(next) - position_of(date)) * (ticks_per_year / 360)
+
+  time.epoch_day_is_monotonic(date, next)
+  time.epoch_day_round_trip(next)
+  time.year_length(date.year)
+  following = if date.day < time.month_length(date.year, date.month) {
+    Date { ..date, day: date.day + 1 }
+  } else if date.month < 12 {
+    Date { year: date.year, month: date.month + 1, day: 1 }
+  } else {
+    Date { year: date.year + 1, month: 1, day: 1 }
+  }
+
+  prove epoch_day(following) == epoch_day(date) + 1
+  time.epoch_day_round_trip(following)
+}
