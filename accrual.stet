@@ -10,13 +10,16 @@ part src/definitions
 
 import time { Date, date_of_epoch_day, epoch_day }
 import ./src/day_count { day_ticks, ticks_on, ticks_per_year }
-import ./src/fixed_point { Earnings, fits_128_bits, less_time_fits, parts_per_unit }
+import ./src/fixed_point { Earnings, fits_128_bits, less_time_fits }
 
 pub type BasisPoints = fixed_point.BasisPoints
 pub type Carry = fixed_point.Carry
 pub type DayCount = day_count.DayCount
 pub type Price = fixed_point.Price
 pub type Quantity = fixed_point.Quantity
+
+// A Carry is `carry.parts / parts_per_unit` of a minor unit.
+pub const parts_per_unit: i128 = fixed_point.parts_per_unit
 
 // The terms of a fee or a rebate. For a rebate, the price is the cash held for each share or bond.
 pub data Loan { quantity: Quantity, price: Price, rate: BasisPoints, day_count: DayCount }

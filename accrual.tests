@@ -151,3 +151,8 @@ test "splitting a period anywhere gives the same bookings" {
     expect early.total + late.total == whole.total and late.carry == whole.carry
   }
 }
+
+test "a refusal says why" {
+  expect "{Refusal.ends_before_start}" == "the period ends before it starts"
+  expect "{Refusal.too_large}".ends_with("doesn't fit in 128 bits")
+}

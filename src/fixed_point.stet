@@ -30,6 +30,60 @@ pub fn Carry.zero() -> Carry {
   Carry { parts: 0 }
 }
 
+// Returns this fraction of a minor unit, such as an opening balance from another system. It's none
+// if the denominator isn't positive, the fraction is a whole unit or more, or it would be rounded.
+pub fn Carry.of(numerator: i128, denominator: i128) -> Carry? {
+  claim if result is some(carry) { carry.parts * denominator == numerator * parts_per_unit }
+
+  if denominator <= 0 or not (-denominator < numerator < denominator) { return none }
+  common = gcd(denominator, numerator.abs())
+  (above, below) = (numerator / common, denominator / common)
+  if parts_per_unit % below != 0 { return none }
+  prove above * common == numerator and below * common == denominator
+  prove -below < above < below
+  prove above * (parts_per_unit / below) * below == above * parts_per_unit
+  Carry { parts: above * (parts_per_unit / below) }
+}
+
+// A carry is written as a fraction in lowest terms, such as 7/9, -1/4 or 0. So it's exact, and one
+// that was saved doesn't depend on the size of a part.
+pub Carry is Shown, FromText {
+  misfit = "must be an exact fraction of a minor unit, such as 7/9"
+
+  fn text(self) -> Text {
+    if @parts == 0 { return "0" }
+    common = gcd(parts_per_unit, @parts.abs())
+    "{@parts / common}/{parts_per_unit / common}"
+  }
+
+  fn read(text: Str) -> Carry? {
+    (above, below) = text.cut('/')
+    numerator = i128.parse(above) catch _ { return none }
+    denominator = i128.parse(below else "1") catch _ { return none }
+    Carry.of(numerator, denominator)
+  }
+}
+
+fn gcd(larger: i128, smaller: i128) -> i128 {
+  require 0 <= smaller < larger
+  claim 1 <= result <= larger
+  claim larger % result == 0 and smaller % result == 0
+
+  var a = larger, b = smaller
+  while b > 0 {
+    invariant 0 <= b < a <= larger
+    invariant every d in 1..larger + 1 {
+      if a % d == 0 and b % d == 0 { larger % d == 0 and smaller % d == 0 }
+    }
+
+    decreases b
+
+    (a, b) = (b, a % b)
+  }
+
+  a
+}
+
 // A signed number of parts, which has all 128 bits for its size.
 pub type Earnings { is_negative: Bool, size: U128 }
 

@@ -1,3 +1,5 @@
+import json { Json }
+
 const quarter = parts_per_unit / 4
 
 // Settles a whole number of quarters of a unit, and returns the amount and the quarters left over.
@@ -46,4 +48,41 @@ test "huge factors are accepted if another is zero" {
   most = Int.max_value()
   earnings = Earnings.of(most, Price.units(most), BasisPoints.units(Int.min_value()), 0)
   expect earnings?.size == u128.zero
+}
+
+fn reread(text: Str) -> Text { Carry.read(text).map(carry => "{carry}") else "refused" }
+
+test reread {
+  "0"                       => "0"
+  "0/7"                     => "0"
+  "7/9"                     => "7/9"
+  "-1/4"                    => "-1/4"
+  "7/14"                    => "1/2"
+  "777778/1000000"          => "388889/500000"
+  "1/160308000000000000000" => "1/160308000000000000000"
+  "1/7"                     => "refused"
+  "1"                       => "refused"
+  "9/9"                     => "refused"
+  "-10/9"                   => "refused"
+  "0/0"                     => "refused"
+  "1/-2"                    => "refused"
+  "0.5"                     => "refused"
+  "1/2/3"                   => "refused"
+  "1/"                      => "refused"
+  ""                        => "refused"
+  "-170141183460469231731687303715884105728/2" => "refused"
+  "1/170141183460469231731687303715884105728" => "refused"
+}
+
+test "a fraction has its own value" { expect Carry.of(-3, 4) == Carry { parts: -3 * quarter } }
+
+data Saved is Json { carry: Carry }
+
+test "a carry reads back exactly, from text and from JSON" (carry: Carry) {
+  expect Carry.read("{carry}") == carry
+  expect json.decode<Saved>(json.encode(Saved { carry })).carry == carry
+}
+
+test "JSON has a carry as a string" {
+  expect json.encode(Saved { carry: Carry { parts: quarter } }) == `{"carry":"1/4"}`
 }
