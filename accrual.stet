@@ -15,6 +15,7 @@ import ./src/fixed_point { Earnings, fits_128_bits, less_time_fits }
 pub type BasisPoints = fixed_point.BasisPoints
 pub type Carry = fixed_point.Carry
 pub type DayCount = day_count.DayCount
+pub type MinorUnits = fixed_point.MinorUnits
 pub type Price = fixed_point.Price
 pub type Quantity = fixed_point.Quantity
 

@@ -7,7 +7,10 @@ import ./day_count { ticks_per_year }
 pub type Quantity = Int where it >= 0
 
 // The value of one share or bond in minor units, so $187.255 is 18_725.5.
-pub type Price = Decimal(6) where it >= 0
+pub type Price = MinorUnits where it >= 0
+
+// Read a price from text as one of these, and then check it with Price.of.
+pub type MinorUnits = Decimal(6)
 
 // A yearly rate in basis points, so 0.375% is 37.5. It may be negative.
 pub type BasisPoints = Decimal(4)
