@@ -22,3 +22,10 @@
 5. A calculation whose product won't fit in 128 bits is refused and never wrapped, and one that
    fits is never refused for its size.
 6. Every day of the period is booked once, and a day that the calendar leaves out earns nothing.
+
+## Other rules
+- Under 30/360, the 30th of a 31-day month books nothing, and February's last day books the rest
+  of its 30 days.
+- An empty period books nothing, and returns the carry that it was given.
+- A period that's refused as too large may still be accrued in shorter parts, each of which fits.
+- A period's end is left out, so the last day that can accrue is 9999-12-30.

@@ -1,3 +1,79 @@
 # accrual
 
 A Stet package that accrues securities-lending fees and cash-collateral rebates exactly, day by day.
+You give it a loan, a period and the remainder carried from last period. It returns the period's
+total, each day's amount in minor units, and the fraction of a unit to carry forward. It works in
+128-bit fixed point, and never uses floating point.
+
+## Using it
+In your project, run `stet add PATH_TO_THIS_FOLDER desk/accrual`.
+
+```stet
+import time { Date }
+import desk/accrual { Carry, Loan, Period }
+
+fn main() {
+  // 25,000 shares at $187.25, lent at 0.375% a year. Prices are in cents, and rates in basis points.
+  loan = Loan { quantity: 25_000, price: 18_725, rate: 37.5, day_count: :actual_360 }
+
+  // A period includes its start, but not its end.
+  january = Period {
+    start: Date { year: 2027, month: 1, day: 1 },
+    end: Date { year: 2027, month: 2, day: 1 },
+  }
+
+  fee = accrual.accrue(loan, january, Carry.zero())
+  for booking in fee.bookings { Console.print("{booking.date} {booking.amount}") }
+
+  // Save fee.carry, and pass it in for February.
+  Console.print("total {fee.total}, carry {fee.carry}")  // total 151165, carry 35/96
+
+  // A calendar can choose the days that accrue.
+  weekdays = accrual.accrue_on(loan, january, Carry.zero(), date => date.weekday() <= 5)
+  Console.print("total {weekdays.total}")  // total 102402
+}
+```
+
+demo/main.stet also has a rebate, and a price that changes midway.
+
+| Name | What it is |
+|-|-|
+| `quantity` | A whole number of shares or bonds, from 0 up. |
+| `price` | The value of each **in minor units**, to six places, from 0 up. For a rebate, it's the cash held for each. |
+| `rate` | **Basis points** a year, to four places. If it's negative, so are the amounts. |
+| `day_count` | `:actual_360`, `:actual_365` (Fixed), `:actual_actual` (ISDA) or `:thirty_360` (30E/360). |
+| `accrue(loan, period, carry)` | Returns the `total`, the `bookings` for each day, and the next `carry`. |
+| `accrue_on(loan, period, carry, calendar)` | The same, but a day books 0 unless `calendar(date)` is true. The calendar may read from a port, and its failures reach you. |
+| `Carry` | An exact fraction of a minor unit. Text and JSON have it as `35/96`, which `Carry.read` reads back. `Carry.of(35, 96)` makes one from numbers. |
+
+Each day's amount is what it earned plus what was carried in, rounded toward zero. When a loan's
+terms change, end the period there and pass its carry to the next. Keep one carry for a loan's fee
+and another for its rebate.
+
+A call fails with `:ends_before_start`, or with `:too_large` if the product of quantity, price, rate
+and time doesn't fit in 128 bits. That's when a period earns over about 2.1 × 10^18 minor units.
+
+To check numbers from outside, use `Quantity.of(n)`, `Price.of(try MinorUnits.read(text))` and
+`BasisPoints.read(text)`. They give none for a number that's out of range or has too many places.
+
+## What's proved
+- The daily amounts add up to the period total, and every carry is less than one minor unit.
+- The total plus the carry out is exactly the carry in plus what was earned.
+- Each day of the period has one booking, which depends only on that day and what was carried in.
+- If a period can be accrued, then so can its two parts, and they give the same bookings.
+- A period is refused as too large only if its product doesn't fit in 128 bits, and is never
+  accepted if it doesn't.
+- A day that the calendar leaves out books 0, and no amount has the opposite sign to the rate.
+- Under actual/360, actual/365 and 30/360, a new loan's total from `accrue` is the textbook
+  formula's, rounded toward zero. Under actual/actual, each day is 1/365 or 1/366 of its year.
+- A carry that `Carry.of` returns has exactly the value that was asked for.
+- The package's own code never panics, and always finishes if your calendar does.
+
+These are proved for any calendar that's a plain function of the date, and the rules on splitting,
+left-out days and signs for one that can't fail.
+
+## What's only tested
+- A calendar that reads from a port, and that a calendar is asked once about each day, in order.
+- Writing a carry as text or JSON and reading it back, and which fractions `Carry.of` accepts.
+- A loan whose terms change over several periods, and whole periods under actual/actual. These are
+  compared with a plain version that has integers of any size.
