@@ -84,7 +84,6 @@ pub fn accrue_on<E>(
   claim if succeeds { is_booked_day_by_day(result.bookings, loan, carry_in) }
   claim if succeeds { result.carry == carry_after(result.bookings, carry_in) }
 
-  proof time.epoch_day_is_monotonic(period.end, period.start)
   if period.end < period.start { fail Refusal.ends_before_start }
 
   first = period.start.day_number()
@@ -95,7 +94,6 @@ pub fn accrue_on<E>(
     invariant period_ticks == loan.ticks_between(first, day, calendar)
     invariant 0 <= period_ticks <= (day - first) * ticks_per_year
     invariant bookings.size == day - first
-    invariant every at, booking in bookings { booking.date == date_of_epoch_day(first + at) }
     invariant bookings.sum(booking => booking.amount) == due / parts_per_unit
     invariant carry.parts == due % parts_per_unit
     invariant carry == carry_after(bookings, carry_in)

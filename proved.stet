@@ -26,8 +26,6 @@ pub proof fn splitting_changes_nothing(
       and late.carry == whole.carry
   }
 
-  time.epoch_day_is_monotonic(middle, period.start)
-  time.epoch_day_is_monotonic(period.end, middle)
   all_ticks = loan.ticks_between(epoch_day(period.start), epoch_day(period.end), calendar)
   early_ticks = loan.ticks_between(epoch_day(period.start), epoch_day(middle), calendar)
   late_ticks = loan.ticks_between(epoch_day(middle), epoch_day(period.end), calendar)
@@ -80,7 +78,6 @@ pub proof fn total_is_the_textbook_one(loan: Loan, period: Period) {
     }
   }
 
-  time.epoch_day_is_monotonic(end, start)
   time.epoch_day_round_trip(start)
   time.epoch_day_round_trip(end)
   if start <= end {

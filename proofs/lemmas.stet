@@ -38,8 +38,6 @@ proof fn ticks_add_up(loan: Loan, first: time.DayNumber, end: time.DayNumber) {
 
   if first < end {
     ticks_add_up(loan, first, end - 1)
-    time.date_round_trip_from_day(end - 1)
-    time.date_round_trip_from_day(end)
     one_day_under_30_360(date_of_epoch_day(end - 1), date_of_epoch_day(end))
   }
 }
@@ -50,9 +48,6 @@ proof fn one_day_under_30_360(date: Date, next: Date) {
   claim day_ticks(:thirty_360, date)
     == (position_of(next) - position_of(date)) * (ticks_per_year / 360)
 
-  time.epoch_day_is_monotonic(date, next)
-  time.epoch_day_round_trip(next)
-  time.year_length(date.year)
   following = if date.day < time.month_length(date.year, date.month) {
     Date { ..date, day: date.day + 1 }
   } else if date.month < 12 {
@@ -62,5 +57,4 @@ proof fn one_day_under_30_360(date: Date, next: Date) {
   }
 
   prove epoch_day(following) == epoch_day(date) + 1
-  time.epoch_day_round_trip(following)
 }

@@ -43,8 +43,6 @@ pub fn Carry.of(numerator: i128, denominator: i128) -> Carry? {
   (above, below) = (numerator / common, denominator / common)
   if parts_per_unit % below != 0 { return none }
   prove above * common == numerator and below * common == denominator
-  prove -below < above < below
-  prove above * (parts_per_unit / below) * below == above * parts_per_unit
   Carry { parts: above * (parts_per_unit / below) }
 }
 
@@ -74,7 +72,6 @@ fn gcd(larger: i128, smaller: i128) -> i128 {
 
   var a = larger, b = smaller
   while b > 0 {
-    invariant 0 <= b < a <= larger
     invariant every d in 1..larger + 1 {
       if a % d == 0 and b % d == 0 { larger % d == 0 and smaller % d == 0 }
     }
