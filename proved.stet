@@ -89,3 +89,16 @@ pub proof fn total_is_the_textbook_one(loan: Loan, period: Period) {
     }
   }
 }
+
+pub data CalendarFailure { code: Int }
+
+// A generic function is only proved for the types that it's called with, so this call has
+// accrue_on's claims proved for a calendar that can fail.
+pub fn accrue_on_failing_calendar(
+  loan: Loan,
+  period: Period,
+  carry_in: Carry,
+  calendar: readonly fn(Date) -> Bool fails CalendarFailure,
+) -> accrual.Accrual fails accrual.Refusal | CalendarFailure {
+  accrue_on(loan, period, carry_in, calendar)
+}
