@@ -53,7 +53,22 @@ pub Refusal is Shown {
 
 // Accrues every day of a period. `carry_in` is the last period's carry, or Carry.zero() at first.
 pub fn accrue(loan: Loan, period: Period, carry_in: Carry) -> Accrual fails Refusal {
+  spec all_ticks = loan.ticks_between(epoch_day(period.start), epoch_day(period.end), _ => true)
+  spec earned = loan.parts_per_tick() * all_ticks
+
+  claim (fails :ends_before_start) == (period.end < period.start)
+  claim (fails :too_large) == (period.start <= period.end and not fits_128_bits(earned))
+
+  // No fraction is lost or made up.
+  claim if succeeds {
+    result.total * parts_per_unit + result.carry.parts == carry_in.parts + earned
+  }
+
+  claim if succeeds { result.total == (carry_in.parts + earned) / parts_per_unit }
+  claim if succeeds { has_each_day(result.bookings, period) }
   claim if succeeds { result.bookings.all(booking => booking.is_accruing) }
+  claim if succeeds { is_booked_day_by_day(result.bookings, loan, carry_in) }
+  claim if succeeds { result.carry == carry_after(result.bookings, carry_in) }
 
   accrue_on(loan, period, carry_in, _ => true)
 }

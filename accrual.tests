@@ -26,6 +26,21 @@ test "a negative rate gives the same amounts with the other sign" {
   expect week.carry.parts * 9 == -8 * parts_per_unit
 }
 
+test "a negative carry is booked in the next period too" {
+  rebate = Loan { ..million, rate: -100 }
+  monday = accrue(rebate, between("2027-01-04", "2027-01-05"), Carry.zero())
+  tuesday = accrue(rebate, between("2027-01-05", "2027-01-06"), monday.carry)
+  expect tuesday.amounts() == [-2778] and tuesday.carry == Carry.of(-5, 9)
+}
+
+test "a carry of the other sign is set against what's earned" {
+  sign = each(1, -1)
+  loan = Loan { ..million, rate: BasisPoints.units(sign * 1_000_000) }
+  carry = Carry.of(sign * -8, 9) else panic("that's exact")
+  monday = accrue(loan, between("2027-01-04", "2027-01-05"), carry)
+  expect monday.amounts() == [sign * 2776] and monday.carry == Carry.of(sign * 8, 9)
+}
+
 test "a loan that earns less than a cent a day books a cent when it has earned one" {
   small = Loan { ..million, quantity: 1, rate: 90 }
   expect accrue(small, between("2027-01-01", "2027-01-09"), Carry.zero()).amounts()
@@ -43,6 +58,19 @@ test total_at_ten_percent {
   :actual_365    => 49_863
   :actual_actual => 49_772
   :thirty_360    => 50_000
+}
+
+fn total_for_400_years(convention: DayCount) -> Int {
+  loan = Loan { ..million, day_count: convention }
+  accrue(loan, between("2000-01-01", "2400-01-01"), Carry.zero()).total
+}
+
+// The calendar repeats after 400 years, which are 146,097 days. The loan earns 1,000,000 a year.
+test total_for_400_years {
+  :actual_360    => 405_825_000
+  :actual_365    => 400_265_753
+  :actual_actual => 400_000_000
+  :thirty_360    => 400_000_000
 }
 
 test "30/360 books nothing on a long month's 30th, and three days on February 28" {
