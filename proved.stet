@@ -6,7 +6,23 @@ import ./accrual {
   Booking, Carry, Loan, Period, accrue, accrue_on, carry_after, is_booked_day_by_day,
 }
 import ./src/day_count { day_ticks, thirty_360_position, ticks_per_year }
-import ./src/fixed_point { less_time_fits }
+import ./src/fixed_point { fits_128_bits, less_time_fits }
+
+// The two calls agree when the calendar leaves no day out.
+pub proof fn accrue_is_accrue_on_every_day(loan: Loan, period: Period, carry_in: Carry) {
+  claim if accrue(loan, period, carry_in) returns accrued {
+    accrue_on(loan, period, carry_in, _ => true) == accrued
+  }
+
+  claim if accrue_on(loan, period, carry_in, _ => true) returns accrued {
+    accrue(loan, period, carry_in) == accrued
+  }
+
+  if accrue(loan, period, carry_in) returns plain {
+    with_calendar = accrue_on(loan, period, carry_in, _ => true)
+    same_days_book_the_same(plain.bookings, with_calendar.bookings, loan, carry_in)
+  }
+}
 
 // If a period can be accrued, then so can its two halves, and they give the same bookings.
 pub proof fn splitting_changes_nothing(
@@ -26,15 +42,36 @@ pub proof fn splitting_changes_nothing(
       and late.carry == whole.carry
   }
 
-  all_ticks = loan.ticks_between(epoch_day(period.start), epoch_day(period.end), calendar)
-  early_ticks = loan.ticks_between(epoch_day(period.start), epoch_day(middle), calendar)
-  late_ticks = loan.ticks_between(epoch_day(middle), epoch_day(period.end), calendar)
-  prove early_ticks + late_ticks == all_ticks
-  less_time_fits(loan.parts_per_tick(), early_ticks, all_ticks)
-  less_time_fits(loan.parts_per_tick(), late_ticks, all_ticks)
+  halves_fit(loan, period, middle, calendar)
   if accrue_on(loan, period, carry_in, calendar) returns whole {
     early = accrue_on(loan, Period { ..period, end: middle }, carry_in, calendar)
     late = accrue_on(loan, Period { ..period, start: middle }, early.carry, calendar)
+    bookings_join(early.bookings, late.bookings, loan, carry_in)
+    same_days_book_the_same(early.bookings + late.bookings, whole.bookings, loan, carry_in)
+  }
+}
+
+// The same, for the call that has no calendar.
+pub proof fn splitting_changes_nothing_for_accrue(
+  loan: Loan,
+  period: Period,
+  middle: Date,
+  carry_in: Carry,
+) {
+  require period.start <= middle <= period.end
+
+  claim if accrue(loan, period, carry_in) returns whole {
+    early = accrue(loan, Period { ..period, end: middle }, carry_in)
+    late = accrue(loan, Period { ..period, start: middle }, early.carry)
+    early.bookings + late.bookings == whole.bookings
+      and early.total + late.total == whole.total
+      and late.carry == whole.carry
+  }
+
+  halves_fit(loan, period, middle, _ => true)
+  if accrue(loan, period, carry_in) returns whole {
+    early = accrue(loan, Period { ..period, end: middle }, carry_in)
+    late = accrue(loan, Period { ..period, start: middle }, early.carry)
     bookings_join(early.bookings, late.bookings, loan, carry_in)
     same_days_book_the_same(early.bookings + late.bookings, whole.bookings, loan, carry_in)
   }
@@ -52,6 +89,15 @@ pub proof fn no_wrong_charge(
       (if not calendar(booking.date) { booking.amount == 0 })
         and (if loan.rate >= 0 { booking.amount >= 0 })
         and (if loan.rate <= 0 { booking.amount <= 0 })
+    }
+  }
+}
+
+// The same, for the call that has no calendar.
+pub proof fn no_wrong_charge_from_accrue(loan: Loan, period: Period, carry_in: Carry) {
+  claim if accrue(loan, period, carry_in) returns accrued {
+    every booking in accrued.bookings {
+      (if loan.rate >= 0 { booking.amount >= 0 }) and (if loan.rate <= 0 { booking.amount <= 0 })
     }
   }
 }
