@@ -3,7 +3,8 @@ part proofs/lemmas
 
 import time { Date, date_of_epoch_day, epoch_day }
 import ./accrual {
-  Booking, Carry, Loan, Period, accrue, accrue_on, carry_after, is_booked_day_by_day,
+  Booking, Carry, DayCount, Loan, Period, accrue, accrue_on, carry_after, is_booked_day_by_day,
+  parts_per_unit,
 }
 import ./src/day_count { day_ticks, thirty_360_position, ticks_per_year }
 import ./src/fixed_point { fits_128_bits, less_time_fits }
@@ -105,35 +106,60 @@ pub proof fn no_wrong_charge_from_accrue(loan: Loan, period: Period, carry_in: C
 // A new loan's total is what you'd work out by hand, rounded toward zero. This doesn't mention
 // ticks or parts, so it would catch a slip in their scale.
 pub proof fn total_is_the_textbook_one(loan: Loan, period: Period) {
-  // A price has six places, a rate has four, and a basis point is 1/10,000.
-  yearly = loan.quantity * loan.price.units * loan.rate.units
-  scale = 1_000_000 * 10_000 * 10_000
-  (start, end) = (period.start, period.end)
-  actual_days = time.days_between(start, end)
-  thirty_360_days = 360 * (end.year - start.year)
-    + 30 * (end.month - start.month)
-    + min(end.day, 30)
-    - min(start.day, 30)
-
+  earned = textbook_earnings(loan, period)
   claim if accrue(loan, period, Carry.zero()) returns accrued {
-    match loan.day_count {
-      :actual_360 => accrued.total == yearly * actual_days / (scale * 360)
-      :actual_365 => accrued.total == yearly * actual_days / (scale * 365)
-      :thirty_360 => accrued.total == yearly * thirty_360_days / (scale * 360)
-      :actual_actual => true  // Its period's formula is only tested.
-    }
+    accrued.total == earned.above / earned.below
   }
 
-  time.epoch_day_round_trip(start)
-  time.epoch_day_round_trip(end)
-  if start <= end {
-    ticks_add_up(loan, epoch_day(start), epoch_day(end))
-    ticks = loan.ticks_between(epoch_day(start), epoch_day(end), _ => true)
-    prove if loan.day_count is :thirty_360 { ticks == thirty_360_days * (ticks_per_year / 360) }
-    prove if loan.day_count is :thirty_360 {
-      yearly * ticks == yearly * thirty_360_days * (ticks_per_year / 360)
+  if period.start <= period.end {
+    parts_are_the_textbook_earnings(loan, period)
+    same_fraction(parts_earned(loan, period), parts_per_unit, earned.above, earned.below)
+  }
+}
+
+spec data Fraction { above: Int, below: Int }
+
+// What a loan earns in a period, in minor units.
+spec fn textbook_earnings(loan: Loan, period: Period) -> Fraction {
+  // A price has six places, a rate has four, and a basis point is 1/10,000.
+  years = textbook_years(loan.day_count, period.start, period.end)
+  Fraction {
+    above: loan.quantity * loan.price.units * loan.rate.units * years.above,
+    below: 1_000_000 * 10_000 * 10_000 * years.below,
+  }
+}
+
+spec fn textbook_years(day_count: DayCount, start: Date, end: Date) -> Fraction {
+  claim result.below > 0
+
+  match day_count {
+    :actual_360 => Fraction { above: time.days_between(start, end), below: 360 }
+    :actual_365 => Fraction { above: time.days_between(start, end), below: 365 }
+    :thirty_360 => {
+      days = 360 * (end.year - start.year)
+        + 30 * (end.month - start.month)
+        + min(end.day, 30)
+        - min(start.day, 30)
+      Fraction { above: days, below: 360 }
+    }
+    :actual_actual => {
+      // The rest of the first year and the start of the last are each divided by the length of
+      // their own year, and each year between them counts for 1.
+      (first, last) = (year_length(start.year), year_length(end.year))
+      above = (first - days_into_year(start)) * last
+        + (end.year - start.year - 1) * first * last
+        + days_into_year(end) * first
+      Fraction { above, below: first * last }
     }
   }
+}
+
+spec fn year_length(year: Int) -> Int {
+  if time.is_leap_year(year) { 366 } else { 365 }
+}
+
+spec fn days_into_year(date: Date) -> Int {
+  epoch_day(date) - epoch_day(Date { year: date.year, month: 1, day: 1 })
 }
 
 pub data CalendarFailure { code: Int }

@@ -37,7 +37,47 @@ proof fn same_days_book_the_same(a: [Booking], b: [Booking], loan: Loan, carry_i
   prove every at in 0..a.size { a[at] == b[at] }
 }
 
+spec fn parts_earned(loan: Loan, period: Period) -> Int {
+  loan.parts_per_tick()
+    * loan.ticks_between(epoch_day(period.start), epoch_day(period.end), _ => true)
+}
+
+proof fn parts_are_the_textbook_earnings(loan: Loan, period: Period) {
+  require period.start <= period.end
+
+  earned = textbook_earnings(loan, period)
+  claim parts_earned(loan, period) * earned.below == earned.above * parts_per_unit
+
+  ticks_are_the_textbook_years(loan, period.start, period.end)
+}
+
+proof fn ticks_are_the_textbook_years(loan: Loan, start: Date, end: Date) {
+  require start <= end
+
+  ticks = loan.ticks_between(epoch_day(start), epoch_day(end), _ => true)
+  years = textbook_years(loan.day_count, start, end)
+  claim ticks * years.below == years.above * ticks_per_year
+
+  time.epoch_day_round_trip(start)
+  time.epoch_day_round_trip(end)
+  ticks_add_up(loan, epoch_day(start), epoch_day(end))
+  if loan.day_count is :actual_actual { whole_years_and_days(start, end) }
+}
+
+proof fn whole_years_and_days(start: Date, end: Date) {
+  years = textbook_years(:actual_actual, start, end)
+  claim (ticks_until(end) - ticks_until(start)) * years.below == years.above * ticks_per_year by {
+    cases time.is_leap_year(start.year)
+    cases time.is_leap_year(end.year)
+  }
+}
+
 spec fn position_of(date: Date) -> Int { thirty_360_position(date.year, date.month, date.day) }
+
+// Under actual/actual, the ticks from the start of year 0 to a date.
+spec fn ticks_until(date: Date) -> Int {
+  date.year * ticks_per_year + days_into_year(date) * day_ticks(:actual_actual, date)
+}
 
 proof fn ticks_add_up(loan: Loan, first: time.DayNumber, end: time.DayNumber) {
   require first <= end
@@ -46,6 +86,10 @@ proof fn ticks_add_up(loan: Loan, first: time.DayNumber, end: time.DayNumber) {
   ticks = loan.ticks_between(first, end, _ => true)
   claim if loan.day_count is :actual_360 { ticks == (end - first) * (ticks_per_year / 360) }
   claim if loan.day_count is :actual_365 { ticks == (end - first) * (ticks_per_year / 365) }
+  claim if loan.day_count is :actual_actual {
+    ticks == ticks_until(date_of_epoch_day(end)) - ticks_until(date_of_epoch_day(first))
+  }
+
   claim if loan.day_count is :thirty_360 {
     ticks
       == (position_of(date_of_epoch_day(end)) - position_of(date_of_epoch_day(first)))
@@ -54,13 +98,14 @@ proof fn ticks_add_up(loan: Loan, first: time.DayNumber, end: time.DayNumber) {
 
   if first < end {
     ticks_add_up(loan, first, end - 1)
-    one_day_under_30_360(date_of_epoch_day(end - 1), date_of_epoch_day(end))
+    ticks_of_one_day(date_of_epoch_day(end - 1), date_of_epoch_day(end))
   }
 }
 
-proof fn one_day_under_30_360(date: Date, next: Date) {
+proof fn ticks_of_one_day(date: Date, next: Date) {
   require epoch_day(next) == epoch_day(date) + 1
 
+  claim day_ticks(:actual_actual, date) == ticks_until(next) - ticks_until(date)
   claim day_ticks(:thirty_360, date)
     == (position_of(next) - position_of(date)) * (ticks_per_year / 360)
 
@@ -73,4 +118,13 @@ proof fn one_day_under_30_360(date: Date, next: Date) {
   }
 
   prove epoch_day(following) == epoch_day(date) + 1
+}
+
+proof fn same_fraction(a: Int, b: Int, c: Int, d: Int) {
+  require b > 0, d > 0, a * d == c * b
+
+  claim a / b == c / d
+
+  prove a * d / (b * d) == a / b
+  prove c * b / (d * b) == c / d
 }
