@@ -117,6 +117,23 @@ pub proof fn total_is_the_textbook_one(loan: Loan, period: Period) {
   }
 }
 
+// The limit of 128 bits, in minor units. A finer scale would refuse loans that accrue today, and
+// the claims that count in parts wouldn't notice.
+pub proof fn only_huge_earnings_are_refused(loan: Loan, period: Period, carry_in: Carry) {
+  require period.start <= period.end
+
+  earned = textbook_earnings(loan, period)
+  claim if earned.above.abs() <= 2_122_000_000_000_000_000 * earned.below {
+    accrue(loan, period, carry_in) returns _
+  }
+
+  claim if earned.above.abs() >= 2_123_000_000_000_000_000 * earned.below {
+    accrue(loan, period, carry_in) fails :too_large
+  }
+
+  parts_are_the_textbook_earnings(loan, period)
+}
+
 spec data Fraction { above: Int, below: Int }
 
 // What a loan earns in a period, in minor units.
