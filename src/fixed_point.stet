@@ -1,6 +1,7 @@
 // Multiplies quantity, price, rate and time with no rounding, and splits the product into whole
 // minor units and a fraction to carry.
 import u128 { U128 }
+import ../proofs/fractions { euclid, exact_in_lowest_terms }
 import ./day_count { ticks_per_year }
 
 // A number of shares or bonds.
@@ -36,14 +37,23 @@ pub fn Carry.zero() -> Carry {
 // Returns this fraction of a minor unit, such as an opening balance from another system. It's none
 // if the denominator isn't positive, the fraction is a whole unit or more, or it would be rounded.
 pub fn Carry.of(numerator: i128, denominator: i128) -> Carry? {
+  claim (result is not none) == is_exact_carry(numerator, denominator)
   claim if result is some(carry) { carry.parts * denominator == numerator * parts_per_unit }
 
   if denominator <= 0 or not (-denominator < numerator < denominator) { return none }
   common = gcd(denominator, numerator.abs())
   (above, below) = (numerator / common, denominator / common)
-  if parts_per_unit % below != 0 { return none }
   prove above * common == numerator and below * common == denominator
+  proof exact_in_lowest_terms(numerator, denominator, parts_per_unit)
+  if parts_per_unit % below != 0 { return none }
+  prove -below < above < below
+  prove -parts_per_unit < above * (parts_per_unit / below) < parts_per_unit
   Carry { parts: above * (parts_per_unit / below) }
+}
+
+// The fraction is less than one minor unit, and is a whole number of parts.
+pub spec fn is_exact_carry(numerator: Int, denominator: Int) -> Bool {
+  numerator.abs() < denominator and numerator * parts_per_unit % denominator == 0
 }
 
 // A carry is written as a fraction in lowest terms, such as 7/9, -1/4 or 0. So it's exact, and one
@@ -67,15 +77,13 @@ pub Carry is Shown, FromText {
 
 fn gcd(larger: i128, smaller: i128) -> i128 {
   require 0 <= smaller < larger
+  claim result == euclid(larger, smaller)
   claim 1 <= result <= larger
   claim larger % result == 0 and smaller % result == 0
 
   var a = larger, b = smaller
   while b > 0 {
-    invariant every d in 1..larger + 1 {
-      if a % d == 0 and b % d == 0 { larger % d == 0 and smaller % d == 0 }
-    }
-
+    invariant euclid(a, b) == euclid(larger, smaller)
     decreases b
 
     (a, b) = (b, a % b)

@@ -76,6 +76,21 @@ test reread {
 
 test "a fraction has its own value" { expect Carry.of(-3, 4) == Carry { parts: -3 * quarter } }
 
+test "a small fraction is accepted just when it's under a unit and needs no rounding" {
+  for denominator in -3..=130 {
+    for numerator in -131..=131 {
+      is_exact = numerator.abs() < denominator and numerator * parts_per_unit % denominator == 0
+      expect (Carry.of(numerator, denominator) is not none) == is_exact
+    }
+  }
+}
+
+test "a fraction of huge numbers is accepted if it reduces to an exact one" {
+  seventh = i128.max_value() / 7
+  expect Carry.of(-3 * seventh, 6 * seventh) == Carry { parts: -2 * quarter }
+  expect Carry.of(seventh, 7 * seventh) is none
+}
+
 data Saved is Json { carry: Carry }
 
 test "a carry reads back exactly, from text and from JSON" (carry: Carry) {
