@@ -1,6 +1,7 @@
 // Rules that follow from the package's claims. This file is only here to be proved.
 part proofs/lemmas
 
+import json { Json }
 import time { Date, date_of_epoch_day, epoch_day }
 import ./accrual {
   Booking, Carry, DayCount, Loan, Period, accrue, accrue_on, carry_after, is_booked_day_by_day,
@@ -177,6 +178,15 @@ spec fn year_length(year: Int) -> Int {
 
 spec fn days_into_year(date: Date) -> Int {
   epoch_day(date) - epoch_day(Date { year: date.year, month: 1, day: 1 })
+}
+
+pub data SavedCarry is Json { carry: Carry }
+
+// Every carry can be saved and restored: as two numbers, as text or as JSON.
+pub proof fn a_saved_carry_is_restored(carry: Carry) {
+  claim Carry.of(carry.parts, parts_per_unit) == carry
+  claim Carry.read("{carry}") == carry
+  claim json.try_decode<SavedCarry>(json.encode(SavedCarry { carry })) == SavedCarry { carry }
 }
 
 pub data CalendarFailure { code: Int }

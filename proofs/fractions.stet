@@ -38,3 +38,9 @@ pub proof fn exact_in_lowest_terms(numerator: Int, denominator: Int, steps: Int)
     prove numerator * steps == numerator / common * (steps / below) * denominator
   }
 }
+
+pub proof fn divided_by_a_common_factor(numerator: Int, denominator: Int, common: Int) {
+  require common > 0, numerator % common == 0, denominator % common == 0
+
+  claim numerator * (denominator / common) == numerator / common * denominator
+}

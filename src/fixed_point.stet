@@ -1,7 +1,7 @@
 // Multiplies quantity, price, rate and time with no rounding, and splits the product into whole
 // minor units and a fraction to carry.
 import u128 { U128 }
-import ../proofs/fractions { euclid, exact_in_lowest_terms }
+import ../proofs/fractions { divided_by_a_common_factor, euclid, exact_in_lowest_terms }
 import ./day_count { ticks_per_year }
 
 // A number of shares or bonds.
@@ -61,18 +61,41 @@ pub spec fn is_exact_carry(numerator: Int, denominator: Int) -> Bool {
 pub Carry is Shown, FromText {
   misfit = "must be an exact fraction of a minor unit, such as 7/9"
 
+  // The proof that a format reads a carry back goes by this.
+  spec fn printed(self) -> List<u8> {
+    claim is_utf8(result)
+    claim fraction_in(result) is some((above, below))
+      and below > 0
+      and @parts * below == above * parts_per_unit
+
+    if @parts == 0 { return "0" }
+    common = euclid(parts_per_unit, @parts.abs())
+    divided_by_a_common_factor(@parts, parts_per_unit, common)
+    signed_decimal(@parts / common) + "/" + signed_decimal(parts_per_unit / common)
+  }
+
   fn text(self) -> Text {
+    claim result == @printed()
+
     if @parts == 0 { return "0" }
     common = gcd(parts_per_unit, @parts.abs())
     "{@parts / common}/{parts_per_unit / common}"
   }
 
   fn read(text: Str) -> Carry? {
+    claim if fraction_in(text) is some((above, below)) { result == Carry.of(above, below) }
+
     (above, below) = text.cut('/')
     numerator = i128.parse(above) catch _ { return none }
     denominator = i128.parse(below else "1") catch _ { return none }
     Carry.of(numerator, denominator)
   }
+}
+
+// The numerator and denominator in a text such as 7/9 or 0, if each fits in an i128.
+pub spec fn fraction_in(text: [u8]) -> (i128, i128)? {
+  (above, below) = text.cut('/')
+  (try i128.of(try parsed_int(above)), try i128.of(try parsed_int(below else "1")))
 }
 
 fn gcd(larger: i128, smaller: i128) -> i128 {

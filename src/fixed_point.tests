@@ -69,6 +69,11 @@ test reread {
   "0.5"                     => "refused"
   "1/2/3"                   => "refused"
   "1/"                      => "refused"
+  "/4"                      => "refused"
+  "x/4"                     => "refused"
+  "1/4x"                    => "refused"
+  "0/x"                     => "refused"
+  "1 /4"                    => "refused"
   ""                        => "refused"
   "-170141183460469231731687303715884105728/2" => "refused"
   "1/170141183460469231731687303715884105728" => "refused"
@@ -100,4 +105,9 @@ test "a carry reads back exactly, from text and from JSON" (carry: Carry) {
 
 test "JSON has a carry as a string" {
   expect json.encode(Saved { carry: Carry { parts: quarter } }) == `{"carry":"1/4"}`
+}
+
+test "JSON that isn't an exact carry is rejected, and isn't read as zero" {
+  saved = each(`{"carry":"1/7"}`, `{"carry":"5/4"}`, `{"carry":""}`, `{"carry":0.25}`, `{}`)
+  expect json.decode<Saved>(saved) fails _
 }
