@@ -86,7 +86,10 @@ pub fn accrue_on<E>(
 
   claim (fails :ends_before_start) == (period.end < period.start)
   claim if fails :too_large { not fits_128_bits(earned) }
-  claim if succeeds { fits_128_bits(earned) }
+
+  // A calendar's failure is never taken for a day off, and nothing else stops a period that fits.
+  claim succeeds
+    == (period.start <= period.end and answers_each_day(calendar, period) and fits_128_bits(earned))
 
   // No fraction is lost or made up.
   claim if succeeds {
@@ -112,6 +115,7 @@ pub fn accrue_on<E>(
     invariant bookings.sum(booking => booking.amount) == due / parts_per_unit
     invariant carry.parts == due % parts_per_unit
     invariant carry == carry_after(bookings, carry_in)
+    invariant every asked in first..day { calendar(date_of_epoch_day(asked)) returns _ }
     invariant follows_calendar(bookings, calendar)
     invariant is_booked_day_by_day(bookings, loan, carry_in)
 

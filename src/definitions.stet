@@ -16,6 +16,13 @@ pub spec fn Loan.ticks_between<E>(
   })
 }
 
+// The calendar doesn't fail on any day of the period.
+pub spec fn answers_each_day<E>(calendar: fn(Date) -> Bool fails E, period: Period) -> Bool {
+  every day in epoch_day(period.start)..epoch_day(period.end) {
+    calendar(date_of_epoch_day(day)) returns _
+  }
+}
+
 pub spec fn follows_calendar<E>(bookings: [Booking], calendar: fn(Date) -> Bool fails E) -> Bool {
   every booking in bookings { booking.is_accruing == (calendar(booking.date) returns true) }
 }
