@@ -1,6 +1,6 @@
 // Compares the package with a plain version that has integers of any size. That one keeps no carry:
 // a day's amount is everything earned so far, rounded toward zero, less what's already booked.
-import accrual { BasisPoints, Carry, DayCount, Loan, Period, Price }
+import accrual { Accrual, BasisPoints, Carry, DayCount, Loan, Period, Price }
 import big { Integer }
 import time { Date }
 
@@ -44,16 +44,19 @@ type Shift = Int where 1 <= it <= 63
 
 fn Factor.value(self) -> Int { Int((@bits *% 0x9e37_79b9_7f4a_7c15) >> @shift) }
 
-// One period of a loan, whose terms may change each time. Bit n of `closed` leaves out weekday n.
+// One period of a loan, whose terms may change each time. Bit n of `closed` leaves out weekday n,
+// and with none there's no calendar.
 data Leg {
   quantity: Factor,
   price: Factor,
   rate: Factor,
   is_negative: Bool,
   day_count: DayCount,
-  days: u8,
-  closed: u8,
+  days: Days,
+  closed: u8?,
 }
+
+type Days = Int where 0 <= it <= 1500  // That's enough to have whole years inside a period.
 
 fn Leg.loan(self) -> Loan {
   Loan {
@@ -64,7 +67,12 @@ fn Leg.loan(self) -> Loan {
   }
 }
 
-fn Leg.accrues(self, date: Date) -> Bool { ((@closed >> date.weekday()) & 1) == 0 }
+fn Leg.accrues(self, date: Date) -> Bool { (((@closed else 0) >> date.weekday()) & 1) == 0 }
+
+fn Leg.accrue(self, period: Period, carry: Carry) -> Accrual {
+  if @closed is none { return accrual.accrue(@loan(), period, carry) }
+  accrual.accrue_on(@loan(), period, carry, date => @accrues(date))
+}
 
 fn Leg.earned_on(self, date: Date) -> Integer {
   loan = @loan()
@@ -82,16 +90,11 @@ test "a loan whose terms change agrees with the plain version" (first: Date, leg
     var earned = Integer.from_int(0)
     for date in dates { earned = earned.add(leg.earned_on(date)) }
     if is_too_large(earned) {
-      expect accrual.accrue_on(
-        leg.loan(),
-        period,
-        carry,
-        date => leg.accrues(date),
-      ) fails :too_large
+      expect leg.accrue(period, carry) fails :too_large
       continue
     }
 
-    accrued = accrual.accrue_on(leg.loan(), period, carry, date => leg.accrues(date))
+    accrued = leg.accrue(period, carry)
     expect accrued.bookings.map(booking => booking.date) == dates
 
     var due = unbooked, booked = 0
@@ -104,6 +107,9 @@ test "a loan whose terms change agrees with the plain version" (first: Date, leg
     unbooked = due.sub(one_unit().mul_int(booked))
     expect accrued.total == booked
     expect Integer.from_i128(accrued.carry.parts).mul_int(30) == unbooked
-    (start, carry) = (period.end, accrued.carry)
+
+    // A back office saves the carry between periods.
+    start = period.end
+    carry = Carry.read("{accrued.carry}") else panic("a saved carry reads back")
   }
 }
