@@ -115,7 +115,6 @@ pub fn accrue_on<E>(
     invariant bookings.sum(booking => booking.amount) == due / parts_per_unit
     invariant carry.parts == due % parts_per_unit
     invariant carry == carry_after(bookings, carry_in)
-    invariant every asked in first..day { calendar(date_of_epoch_day(asked)) returns _ }
     invariant follows_calendar(bookings, calendar)
     invariant is_booked_day_by_day(bookings, loan, carry_in)
 

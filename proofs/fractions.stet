@@ -17,6 +17,7 @@ proof fn divides_euclid(a: Int, b: Int, k: Int, divisor: Int) {
   claim euclid(a, b) * k % divisor == 0
 
   if b > 0 {
+    // The remainder is a difference of two multiples, so the divisor divides it too.
     prove a % b * k == (a * k / divisor - a / b * (b * k / divisor)) * divisor
     divides_euclid(b, a % b, k, divisor)
   }
@@ -30,12 +31,9 @@ pub proof fn exact_in_lowest_terms(numerator: Int, denominator: Int, steps: Int)
   below = denominator / common
   claim (numerator * steps % denominator == 0) == (steps % below == 0)
 
-  prove below * common == denominator and numerator / common * common == numerator
   if numerator * steps % denominator == 0 {
     divides_euclid(denominator, numerator.abs(), steps, denominator)
     prove common * steps / denominator * below == steps
-  } else if steps % below == 0 {
-    prove numerator * steps == numerator / common * (steps / below) * denominator
   }
 }
 

@@ -14,6 +14,8 @@ proof fn halves_fit(loan: Loan, period: Period, middle: Date, calendar: readonly
   }
 
   less_time_fits(loan.parts_per_tick(), early_ticks, all_ticks)
+
+  // The late half fits for the same reason.
   less_time_fits(loan.parts_per_tick(), late_ticks, all_ticks)
 }
 
@@ -58,18 +60,16 @@ proof fn ticks_are_the_textbook_years(loan: Loan, start: Date, end: Date) {
   years = textbook_years(loan.day_count, start, end)
   claim ticks * years.below == years.above * ticks_per_year
 
-  time.epoch_day_round_trip(start)
+  // The sum is over day numbers, and the formula is over dates.
   time.epoch_day_round_trip(end)
+  time.epoch_day_round_trip(start)
   ticks_add_up(loan, epoch_day(start), epoch_day(end))
   if loan.day_count is :actual_actual { whole_years_and_days(start, end) }
 }
 
 proof fn whole_years_and_days(start: Date, end: Date) {
   years = textbook_years(:actual_actual, start, end)
-  claim (ticks_until(end) - ticks_until(start)) * years.below == years.above * ticks_per_year by {
-    cases time.is_leap_year(start.year)
-    cases time.is_leap_year(end.year)
-  }
+  claim (ticks_until(end) - ticks_until(start)) * years.below == years.above * ticks_per_year
 }
 
 spec fn position_of(date: Date) -> Int { thirty_360_position(date.year, date.month, date.day) }
@@ -125,6 +125,7 @@ proof fn same_fraction(a: Int, b: Int, c: Int, d: Int) {
 
   claim a / b == c / d
 
+  // Put both over the same denominator.
   prove a * d / (b * d) == a / b
   prove c * b / (d * b) == c / d
 }

@@ -106,6 +106,7 @@ fn gcd(larger: i128, smaller: i128) -> i128 {
 
   var a = larger, b = smaller
   while b > 0 {
+    // Each step keeps the greatest common divisor.
     invariant euclid(a, b) == euclid(larger, smaller)
     decreases b
 
