@@ -1,4 +1,6 @@
 // Rules that follow from the package's claims. This file is only here to be proved.
+must be proved
+
 part proofs/lemmas
 
 import json { Json }
