@@ -22,6 +22,8 @@
 5. A calculation whose product won't fit in 128 bits is refused and never wrapped, and one that
    fits is never refused for its size.
 6. Every day of the period is booked once, and a day that the calendar leaves out earns nothing.
+7. A carry that's saved is restored exactly. A fraction that would have to be rounded is refused.
+8. A calendar's failure fails the call, and is never taken for a day that's left out.
 
 ## Other rules
 - Under 30/360, the 30th of a 31-day month books nothing, and February's last day books the rest

@@ -57,23 +57,46 @@ To check numbers from outside, use `Quantity.of(n)`, `Price.of(try MinorUnits.re
 `BasisPoints.read(text)`. They give none for a number that's out of range or has too many places.
 
 ## What's proved
+For both `accrue` and `accrue_on`, with any carry:
 - The daily amounts add up to the period total, and every carry is less than one minor unit.
 - The total plus the carry out is exactly the carry in plus what was earned.
 - Each day of the period has one booking, which depends only on that day and what was carried in.
 - If a period can be accrued, then so can its two parts, and they give the same bookings.
-- A period is refused as too large only if its product doesn't fit in 128 bits, and is never
-  accepted if it doesn't.
+- A call succeeds unless the period ends before it starts, its product doesn't fit in 128 bits, or
+  your calendar fails on one of its days. In those cases it never does, and a refusal is never for
+  the wrong reason.
 - A day that the calendar leaves out books 0, and no amount has the opposite sign to the rate.
-- Under actual/360, actual/365 and 30/360, a new loan's total from `accrue` is the textbook
-  formula's, rounded toward zero. Under actual/actual, each day is 1/365 or 1/366 of its year.
-- A carry that `Carry.of` returns has exactly the value that was asked for.
-- The package's own code never panics, and always finishes if your calendar does.
+- `accrue` gives the same answer as `accrue_on` with a calendar that leaves no day out.
 
-These are proved for any calendar that's a plain function of the date, and the rules on splitting,
-left-out days and signs for one that can't fail.
+For `accrue`, against the textbook formula of each of the four day counts:
+- A new loan's total is the formula's, rounded toward zero.
+- A period that earns up to 2.122 × 10^18 minor units, of either sign, is accepted. One that earns
+  2.123 × 10^18 or more is refused.
+
+For a carry:
+- `Carry.of` accepts every fraction with a positive denominator that's less than one unit and is a
+  whole number of `1/parts_per_unit`, and no other. The carry has exactly that value.
+- A carry's text is a fraction with exactly its value, and `Carry.read` gives what `Carry.of` does
+  for any fraction whose numbers fit in an i128.
+- Every carry is restored exactly from its text, from a JSON record that holds it, and by
+  `Carry.of(carry.parts, parts_per_unit)`.
+
+The package's own code never panics, and always finishes if your calendar does.
+
+### Where the proofs stop
+- They cover a calendar that's a plain function of the date. The rules on splitting, left-out days
+  and signs are for one that can't fail. The others also cover one that fails with a type of its
+  own, but not with this package's `Refusal`, which would look like a refusal.
+- They assume the claims of Stet's standard library, such as those on dates, u128 and JSON.
+- The textbook formulas are in proved.stet. They take a price to have six places and a rate four.
 
 ## What's only tested
-- A calendar that reads from a port, and that a calendar is asked once about each day, in order.
-- Writing a carry as text or JSON and reading it back, and which fractions `Carry.of` accepts.
-- A loan whose terms change over several periods, and whole periods under actual/actual. These are
+- A calendar that reads from a port, that a calendar is asked once about each day, in order, and
+  that its failure reaches you unchanged.
+- That `Carry.read` and JSON refuse text that isn't a fraction, and that a carry is written in
+  lowest terms.
+- Reading prices, rates and carries from CSV, and prices and rates from text.
+- A loan whose terms change over several periods, with its carry saved between them. This is
   compared with a plain version that has integers of any size.
+
+A script also accrues the longest period, of 3.65 million days, in a built program.
