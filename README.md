@@ -88,7 +88,7 @@ The package's own code never panics, and always finishes if your calendar does.
   and signs are for one that can't fail. The others also cover one that fails with a type of its
   own, but not with this package's `Refusal`, which would look like a refusal.
 - They assume the claims of Stet's standard library, such as those on dates, u128 and JSON.
-- The textbook formulas are in proved.stet. They take a price to have six places and a rate four.
+- The textbook formulas are in proved.stet.
 
 ## What's only tested
 - A calendar that reads from a port, that a calendar is asked once about each day, in order, and

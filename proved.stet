@@ -6,8 +6,8 @@ part proofs/lemmas
 import json { Json }
 import time { Date, date_of_epoch_day, epoch_day }
 import ./accrual {
-  Booking, Carry, DayCount, Loan, Period, accrue, accrue_on, carry_after, is_booked_day_by_day,
-  parts_per_unit,
+  BasisPoints, Booking, Carry, DayCount, Loan, MinorUnits, Period, accrue, accrue_on, carry_after,
+  is_booked_day_by_day, parts_per_unit,
 }
 import ./src/day_count { day_ticks, thirty_360_position, ticks_per_year }
 import ./src/fixed_point { fits_128_bits, less_time_fits }
@@ -139,13 +139,16 @@ pub proof fn only_huge_earnings_are_refused(loan: Loan, period: Period, carry_in
 
 spec data Fraction { above: Int, below: Int }
 
+// The formulas divide by these, so they go by a price's and a rate's value, whatever their places.
+const one_minor_unit: MinorUnits = 1
+const hundred_percent: BasisPoints = 10_000
+
 // What a loan earns in a period, in minor units.
 spec fn textbook_earnings(loan: Loan, period: Period) -> Fraction {
-  // A price has six places, a rate has four, and a basis point is 1/10,000.
   years = textbook_years(loan.day_count, period.start, period.end)
   Fraction {
     above: loan.quantity * loan.price.units * loan.rate.units * years.above,
-    below: 1_000_000 * 10_000 * 10_000 * years.below,
+    below: one_minor_unit.units * hundred_percent.units * years.below,
   }
 }
 
