@@ -93,8 +93,9 @@ The package's own code never panics, and always finishes if your calendar does.
 ## What's only tested
 - A calendar that reads from a port, that a calendar is asked once about each day, in order, and
   that its failure reaches you unchanged.
-- That `Carry.read` and JSON refuse text that isn't a fraction, and that a carry is written in
-  lowest terms.
+- That `Carry.read` and JSON refuse text that isn't a fraction, or whose numbers don't fit in an
+  i128. `Carry.read` is compared with a plain reader on short, huge and damaged texts.
+- That a carry is written in lowest terms.
 - Reading prices, rates and carries from CSV, and prices and rates from text.
 - A loan whose terms change over several periods, with its carry saved between them. This is
   compared with a plain version that has integers of any size.
