@@ -76,8 +76,8 @@ For `accrue`, against the textbook formula of each of the four day counts:
 For a carry:
 - `Carry.of` accepts every fraction with a positive denominator that's less than one unit and is a
   whole number of `1/parts_per_unit`, and no other. The carry has exactly that value.
-- A carry's text is a fraction with exactly its value, and `Carry.read` gives what `Carry.of` does
-  for any fraction whose numbers fit in an i128.
+- A carry's text is a fraction in lowest terms with exactly its value, and `Carry.read` gives what
+  `Carry.of` does for any fraction whose numbers fit in an i128.
 - Every carry is restored exactly from its text, from a JSON record that holds it, and by
   `Carry.of(carry.parts, parts_per_unit)`.
 
@@ -95,7 +95,6 @@ The package's own code never panics, and always finishes if your calendar does.
   that its failure reaches you unchanged.
 - That `Carry.read` and JSON refuse text that isn't a fraction, or whose numbers don't fit in an
   i128. `Carry.read` is compared with a plain reader on short, huge and damaged texts.
-- That a carry is written in lowest terms.
 - Reading prices, rates and carries from CSV, and prices and rates from text.
 - A loan whose terms change over several periods, with its carry saved between them. This is
   compared with a plain version that has integers of any size.

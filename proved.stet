@@ -9,8 +9,9 @@ import ./accrual {
   BasisPoints, Booking, Carry, DayCount, Loan, MinorUnits, Period, accrue, accrue_on, carry_after,
   is_booked_day_by_day, parts_per_unit,
 }
+import ./proofs/fractions { nothing_more_cancels }
 import ./src/day_count { day_ticks, thirty_360_position, ticks_per_year }
-import ./src/fixed_point { fits_128_bits, less_time_fits }
+import ./src/fixed_point { fits_128_bits, fraction_in, less_time_fits }
 
 // The two calls agree when the calendar leaves no day out.
 pub proof fn accrue_is_accrue_on_every_day(loan: Loan, period: Period, carry_in: Carry) {
@@ -192,6 +193,16 @@ pub proof fn a_saved_carry_is_restored(carry: Carry) {
   claim Carry.of(carry.parts, parts_per_unit) == carry
   claim Carry.read("{carry}") == carry
   claim json.try_decode<SavedCarry>(json.encode(SavedCarry { carry })) == SavedCarry { carry }
+}
+
+// No factor divides both numbers in a carry's text.
+pub proof fn a_carry_is_written_in_lowest_terms(carry: Carry, factor: Int) {
+  require factor > 1
+
+  claim fraction_in("{carry}") is some((above, below))
+    and (above % factor != 0 or below % factor != 0)
+
+  nothing_more_cancels(carry.parts, parts_per_unit, factor)
 }
 
 pub data CalendarFailure { code: Int }

@@ -42,3 +42,19 @@ pub proof fn divided_by_a_common_factor(numerator: Int, denominator: Int, common
 
   claim numerator * (denominator / common) == numerator / common * denominator
 }
+
+// Dividing by the greatest common divisor leaves no factor to cancel.
+pub proof fn nothing_more_cancels(numerator: Int, denominator: Int, factor: Int) {
+  require denominator > 0, factor > 1
+
+  common = euclid(denominator, numerator.abs())
+  (above, below) = (numerator / common, denominator / common)
+  claim above % factor != 0 or below % factor != 0
+
+  // If both had the factor, then `common * factor` would be a greater common divisor.
+  if above % factor == 0 and below % factor == 0 {
+    prove denominator == below / factor * (common * factor)
+    prove numerator == above / factor * (common * factor)
+    divides_euclid(denominator, numerator.abs(), 1, common * factor)
+  }
+}
