@@ -92,7 +92,7 @@ The package's own code never panics, and always finishes if your calendar does.
 
 ## What's only tested
 - A calendar that reads from a port, that a calendar is asked once about each day, in order, and
-  that its failure reaches you unchanged.
+  that its first failure reaches you unchanged. These are tried on generated periods.
 - That `Carry.read` and JSON refuse text that isn't a fraction, or whose numbers don't fit in an
   i128. `Carry.read` is compared with a plain reader on short, huge and damaged texts.
 - Reading prices, rates and carries from CSV, and prices and rates from text.
