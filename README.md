@@ -68,6 +68,12 @@ For both `accrue` and `accrue_on`, with any carry:
 - A day that the calendar leaves out books 0, and no amount has the opposite sign to the rate.
 - `accrue` gives the same answer as `accrue_on` with a calendar that leaves no day out.
 
+For a calendar that reads from a port, whatever it answers, test/importer.sh proves from an
+importing project that:
+- The daily amounts add up to the period total, and every carry is less than one minor unit.
+- Each day has one booking, whose amount and carry follow exactly from its date, its `is_accruing`
+  and what was carried in. The period's carry is the last day's.
+
 For `accrue`, against the textbook formula of each of the four day counts:
 - A new loan's total is the formula's, rounded toward zero.
 - A period that earns up to 2.122 × 10^18 minor units, of either sign, is accepted. One that earns
@@ -84,15 +90,16 @@ For a carry:
 The package's own code never panics, and always finishes if your calendar does.
 
 ### Where the proofs stop
-- They cover a calendar that's a plain function of the date. The rules on splitting, left-out days
-  and signs are for one that can't fail. The others also cover one that fails with a type of its
-  own, but not with this package's `Refusal`, which would look like a refusal.
+- The first list is for a calendar that's a plain function of the date. The rules on splitting,
+  left-out days and signs are for one that can't fail. The others also cover one that fails with a
+  type of its own, but not with this package's `Refusal`, which would look like a refusal.
 - They assume the claims of Stet's standard library, such as those on dates, u128 and JSON.
 - The textbook formulas are in proved.stet.
 
 ## What's only tested
-- A calendar that reads from a port, that a calendar is asked once about each day, in order, and
-  that its first failure reaches you unchanged. These are tried on generated periods.
+- That a calendar is asked once about each day, in order, and that its first failure reaches you
+  unchanged. These are tried on generated periods.
+- That a calendar which reads from a port gives the same result as a plain one with its answers.
 - That `Carry.read` and JSON refuse text that isn't a fraction, or whose numbers don't fit in an
   i128. `Carry.read` is compared with a plain reader on short, huge and damaged texts.
 - Reading prices, rates and carries from CSV, and prices and rates from text.
