@@ -63,8 +63,8 @@ For both `accrue` and `accrue_on`, with any carry:
 - Each day of the period has one booking, which depends only on that day and what was carried in.
 - If a period can be accrued, then so can its two parts, and they give the same bookings.
 - A call succeeds unless the period ends before it starts, its product doesn't fit in 128 bits, or
-  your calendar fails on one of its days. In those cases it never does, and a refusal is never for
-  the wrong reason.
+  your calendar fails on one of its days. In those cases it never does. A refusal is never for the
+  wrong reason, and a calendar that answers for each of the period's days is never blamed.
 - A day that the calendar leaves out books 0, and no amount has the opposite sign to the rate.
 - `accrue` gives the same answer as `accrue_on` with a calendar that leaves no day out.
 

@@ -87,6 +87,11 @@ pub fn accrue_on<E>(
   claim (fails :ends_before_start) == (period.end < period.start)
   claim if fails :too_large { not fits_128_bits(earned) }
 
+  // A calendar that answers is never blamed for a product that's too large.
+  claim if period.start <= period.end and answers_each_day(calendar, period) {
+    (fails :too_large) == (not fits_128_bits(earned))
+  }
+
   // A calendar's failure is never taken for a day off, and nothing else stops a period that fits.
   claim succeeds
     == (period.start <= period.end and answers_each_day(calendar, period) and fits_128_bits(earned))
