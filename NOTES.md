@@ -10,7 +10,8 @@
   minor unit" is read as its size.
 - **Is a day that the calendar leaves out lost, or moved to another day?** It's lost, since a day's
   amount may depend only on that day and its carry. Under 30/360, leaving out the last day of
-  February loses the two or three days that it counts for.
+  February loses the two or three days that it counts for. And a 30th books nothing even if the
+  31st is left out, so on weekdays only, neither Friday 2026-01-30 nor the Saturday earns anything.
 
 ## Rules that must always hold
 1. The daily amounts add up to the period total.
@@ -30,4 +31,6 @@
   of its 30 days.
 - An empty period books nothing, and returns the carry that it was given.
 - A period that's refused as too large may still be accrued in shorter parts, each of which fits.
+- If a period is too large and its calendar fails too, the call gives the calendar's failure, unless
+  an earlier day is too large by itself.
 - A period's end is left out, so the last day that can accrue is 9999-12-30.

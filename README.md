@@ -39,7 +39,7 @@ demo/main.stet also has a rebate, and a price that changes midway.
 | Name | What it is |
 |-|-|
 | `quantity` | A whole number of shares or bonds, from 0 up. |
-| `price` | The value of each **in minor units**, to six places, from 0 up. For a rebate, it's the cash held for each. |
+| `price` | The value of each **in minor units**, to six places, from 0 to about 9.2 × 10^12. For a rebate, it's the cash held for each. Give a single sum of cash as a `quantity` of minor units, at a price of 1. |
 | `rate` | **Basis points** a year, to four places. If it's negative, so are the amounts. |
 | `day_count` | `:actual_360`, `:actual_365` (Fixed), `:actual_actual` (ISDA) or `:thirty_360` (30E/360). |
 | `accrue(loan, period, carry)` | Returns the `total`, the `bookings` for each day, and the next `carry`. |

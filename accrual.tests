@@ -121,6 +121,13 @@ test "under 30/360, a day that's left out takes all the days that it counts for"
     == [10_000, 0, 0, 10_000]
 }
 
+test "under 30/360, an open 30th books nothing even if the 31st is left out" {
+  // January 30, 2026 is a Friday.
+  loan = Loan { ..million, rate: 360, day_count: :thirty_360 }
+  expect accrue_on(loan, between("2026-01-29", "2026-02-03"), Carry.zero(), is_weekday).amounts()
+    == [10_000, 0, 0, 0, 10_000]
+}
+
 test "days that are left out don't count toward the 128 bits" {
   huge = Loan { ..million, quantity: 1_000_000_000_000_000_000, rate: 360 }
   expect accrue_on(huge, between("2027-01-08", "2027-01-12"), Carry.zero(), is_weekday).total
@@ -147,6 +154,18 @@ test "a calendar's own failure reaches the caller" {
     Carry.zero(),
     is_open_in_2027,
   ) fails UnknownYear { year: 2028 }
+}
+
+test "a calendar's failure comes before a period that's too large, but after such a day" {
+  period = between("2027-12-27", "2028-01-04")
+  huge = Loan { ..million, quantity: 1_000_000_000_000_000_000, rate: 360 }
+  expect accrue_on(huge, period, Carry.zero(), is_open_in_2027) fails UnknownYear { year: 2028 }
+  expect accrue_on(
+    Loan { ..huge, rate: 3600 },
+    period,
+    Carry.zero(),
+    is_open_in_2027,
+  ) fails :too_large
 }
 
 port Exchange {
