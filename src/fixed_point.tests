@@ -111,3 +111,7 @@ test "JSON that isn't an exact carry is rejected, and isn't read as zero" {
   saved = each(`{"carry":"1/7"}`, `{"carry":"5/4"}`, `{"carry":""}`, `{"carry":0.25}`, `{}`)
   expect json.decode<Saved>(saved) fails _
 }
+
+test "JSON whose carry has a number beyond an i128 is rejected" {
+  expect json.decode<Saved>(`{"carry":"1/170141183460469231731687303715884105728"}`) fails _
+}
