@@ -1,17 +1,10 @@
 # Notes
 
 ## Open questions
-- **Which 30/360 is meant?** The US and bond-basis forms count the end of a month differently
-  depending on when the period began, so a split period would give other bookings, which the spec
-  forbids. The package uses 30E/360, where a 31st always counts as the 30th. Bond basis gives one
-  day more for a period that starts before a 30th and ends on a 31st, and otherwise agrees.
-- **Can a rate be negative?** The spec doesn't say, but rebates on hard-to-borrow securities often
-  are, so it can. Amounts are then rounded toward zero and the carry is negative, so "less than one
-  minor unit" is read as its size.
-- **Is a day that the calendar leaves out lost, or moved to another day?** It's lost, since a day's
-  amount may depend only on that day and its carry. Under 30/360, leaving out the last day of
-  February loses the two or three days that it counts for. And a 30th books nothing even if the
-  31st is left out, so on weekdays only, neither Friday 2026-01-30 nor the Saturday earns anything.
+- **Does a limit apply between two changes of the same day?** For the quantity it does, since
+  changes apply one by one: lending past 64 bits is refused, even if the next change returns the
+  shares. For the cash per share it doesn't, since the ticket limits "a day's": a price that's
+  replaced on the same day is never turned into cash.
 
 ## Rules that must always hold
 1. The daily amounts add up to the period total.
@@ -20,17 +13,37 @@
    carried in plus what was earned.
 4. A day's amount depends only on the day and what was carried into it, so splitting a period in
    two gives the same bookings.
-5. A calculation whose product won't fit in 128 bits is refused and never wrapped, and one that
-   fits is never refused for its size.
-6. Every day of the period is booked once, and a day that the calendar leaves out earns nothing.
-7. A carry that's saved is restored exactly. A fraction that would have to be rounded is refused.
-8. A calendar's failure fails the call, and is never taken for a day that's left out.
+5. A calculation whose product won't fit in 128 bits is refused and never wrapped. `accrue` and
+   `accrue_on` never refuse one that fits for its size.
+6. Every day of the period is booked once, and a day that `accrue_on`'s calendar leaves out earns
+   nothing.
+7. A carry or a position that's saved is restored exactly. A fraction that would have to be rounded
+   is refused.
+8. A calendar's failure fails the call, and reaches the caller unwrapped. It's never taken for a day
+   that's left out or closed.
+
+For a statement:
+
+9. For each leg, what was waiting plus the total accrued equals what's posted plus what's left
+   waiting. Nothing is posted on a closed day, or waits past a business day.
+10. Each day's fee and rebate are exactly what `accrue` gives for that day's terms and carry,
+    whatever days the calendar closes. They add up to the totals.
+11. Splitting it at any date, with each part given its own changes and the position passed on, gives
+    the same lines and closing position.
+12. The cash per share is the price times the margin, exactly, rounded up to a multiple of the step.
+13. A change counts from the start of its date, and those of one date apply in the order listed. One
+    that's outside the period, or returns more than is out at that moment, is refused.
+14. It's too large only if one leg's daily products, added up without their signs, don't fit in 128
+    bits, a day's cash per share is more than a price can hold, or a quantity, a posting or a
+    waiting amount won't fit in 64 bits, signed.
 
 ## Other rules
 - Under 30/360, the 30th of a 31-day month books nothing, and February's last day books the rest
-  of its 30 days.
+  of its 30 days. If `accrue_on`'s calendar leaves that day out, all of them are lost.
 - An empty period books nothing, and returns the carry that it was given.
 - A period that's refused as too large may still be accrued in shorter parts, each of which fits.
-- If a period is too large and its calendar fails too, the call gives the calendar's failure, unless
-  an earlier day is too large by itself.
+- If a period is too large and its calendar fails too, `accrue_on` gives the calendar's failure,
+  unless an earlier day is too large by itself.
 - A period's end is left out, so the last day that can accrue is 9999-12-30.
+- Lending or returning 0 shares is allowed, and changes nothing.
+- A day's cash per share has to fit even if no shares are out, since its line shows it.
