@@ -6,18 +6,23 @@ must be proved
 must not panic
 must terminate
 
-part src/definitions
+part src/definitions, src/position
 
+import json { Json }
 import time { Date, date_of_epoch_day, epoch_day }
+import ./src/collateral
 import ./src/day_count { day_ticks, ticks_on, ticks_per_year }
 import ./src/fixed_point { Earnings, fits_128_bits, less_time_fits }
 
 pub type BasisPoints = fixed_point.BasisPoints
 pub type Carry = fixed_point.Carry
 pub type DayCount = day_count.DayCount
+pub type Margin = collateral.Margin
 pub type MinorUnits = fixed_point.MinorUnits
+pub type Percent = collateral.Percent
 pub type Price = fixed_point.Price
 pub type Quantity = fixed_point.Quantity
+pub type Step = collateral.Step
 
 // A Carry is `carry.parts / parts_per_unit` of a minor unit.
 pub const parts_per_unit: i128 = fixed_point.parts_per_unit

@@ -1,0 +1,54 @@
+import accrual { BasisPoints, Leg, Position, Price, Terms }
+import json
+import ./helpers { carry, loan_a }
+
+test "a new loan has nothing carried or waiting" {
+  nothing_yet = Leg { carry: carry("0"), waiting: 0 }
+  expect Position.new(loan_a) == Position { terms: loan_a, fee: nothing_yet, rebate: nothing_yet }
+}
+
+const saved = `{"terms":{"quantity":25000,"price":18725.000000,"fee_rate":37.5000,`
+  + `"rebate_rate":425.0000,"day_count":"actual_360","margin":102.00,"step":100.000000},`
+  + `"fee":{"carry":"11/32","waiting":4951},"rebate":{"carry":"-5/12","waiting":-57257}}`
+
+test "a position is saved as JSON, and restored" {
+  position = Position {
+    terms: loan_a,
+    fee: Leg { carry: carry("11/32"), waiting: 4951 },
+    rebate: Leg { carry: carry("-5/12"), waiting: -57_257 },
+  }
+
+  expect json.encode(position) == saved
+  expect json.decode<Position>(saved) == position
+}
+
+test "numbers that a float would round are restored exactly" {
+  position = Position {
+    terms: Terms {
+      ..loan_a,
+      quantity: Int.max_value(),
+      price: Price.units(Int.max_value()),
+      fee_rate: BasisPoints.units(Int.min_value()),
+    },
+    fee: Leg { carry: carry("1/{accrual.parts_per_unit}"), waiting: Int.max_value() },
+    rebate: Leg { carry: carry("0"), waiting: Int.min_value() },
+  }
+
+  expect json.decode<Position>(json.encode(position)) == position
+}
+
+test "JSON with a field that's missing, out of range or too fine is rejected" {
+  (good, bad) = each(
+    (`"carry":"11/32",`, ""),
+    (`,"waiting":4951`, ""),
+    ("11/32", "33/32"),
+    ("4951", "4951.5"),
+    ("25000", "-1"),
+    ("18725.000000", "-1"),
+    ("102.00", "-0.01"),
+    ("102.00", "102.001"),
+    ("100.000000", "0"),
+  )
+
+  expect json.decode<Position>(saved.replace(good, bad)) fails json.Error { .. }
+}
