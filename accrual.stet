@@ -6,11 +6,12 @@ must be proved
 must not panic
 must terminate
 
-part src/definitions, src/position
+part src/definitions, src/position, src/statement
 
 import json { Json }
 import time { Date, date_of_epoch_day, epoch_day }
-import ./src/collateral
+import u128 { U128 }
+import ./src/collateral { cash_per_share }
 import ./src/day_count { day_ticks, ticks_on, ticks_per_year }
 import ./src/fixed_point { Earnings, fits_128_bits, less_time_fits }
 

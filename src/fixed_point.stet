@@ -117,7 +117,7 @@ fn gcd(larger: i128, smaller: i128) -> i128 {
 }
 
 // A signed number of parts, which has all 128 bits for its size.
-pub type Earnings { is_negative: Bool, size: U128 }
+pub type Earnings { is_negative: Bool, pub readonly size: U128 }
 
 pub spec fn Earnings.parts(self) -> Int {
   if @is_negative { -@size.value() } else { @size.value() }

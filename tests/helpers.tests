@@ -1,5 +1,6 @@
 // What the tests of positions and statements share.
-import accrual { Carry, Terms }
+import accrual { Carry, Leg, Period, Statement, Terms }
+import time { Date }
 
 pub const loan_a = Terms {
   quantity: 25_000,
@@ -12,3 +13,22 @@ pub const loan_a = Terms {
 }
 
 pub fn carry(text: Str) -> Carry { Carry.read(text) else panic("{text} isn't a carry") }
+
+pub fn leg(carried: Str, waiting: Int) -> Leg { Leg { carry: carry(carried), waiting } }
+
+pub fn date(text: Str) -> Date { Date.parse(text) else panic("{text} isn't a date") }
+
+pub fn between(start: Str, end: Str) -> Period { Period { start: date(start), end: date(end) } }
+
+pub fn is_business_day(day: Date) -> Bool { day.weekday() <= 5 and day != date("2027-01-01") }
+
+// These three give pairs of a fee and a rebate.
+pub fn totals(statement: Statement) -> (Int, Int) { (statement.fee_total, statement.rebate_total) }
+
+pub fn amounts(statement: Statement) -> List<(Int, Int)> {
+  statement.lines.map(line => (line.fee.amount, line.rebate.amount))
+}
+
+pub fn postings(statement: Statement) -> List<(Int, Int)> {
+  statement.lines.map(line => (line.fee.posted, line.rebate.posted))
+}

@@ -1,0 +1,100 @@
+// A loan's statement: both of its legs, accrued every day and posted on business days.
+part of accrual
+
+// One leg's day, in minor units: what it accrued and carried out, what it posted, and what's still
+// waiting afterward.
+pub data Entry { amount: Int, carry: Carry, posted: Int, waiting: Int }
+
+// One day, with the terms that were in force.
+pub data Line {
+  date: Date,
+  is_business_day: Bool,
+  terms: Terms,
+  cash_per_share: Price,
+  fee: Entry,
+  rebate: Entry,
+}
+
+// The totals are what was accrued, whether it's posted or not. The net is the fee less the rebate.
+pub type Statement {
+  pub readonly lines: List<Line>,
+  pub readonly fee_total: Int,
+  pub readonly rebate_total: Int,
+  pub readonly net: Int,
+  pub readonly closing: Position,
+}
+
+pub type StatementRefusal = ends_before_start | too_large
+
+pub StatementRefusal is Shown {
+  fn text(self) -> Text {
+    match self {
+      :ends_before_start => "the period ends before it starts"
+      :too_large => "a product, a quantity or an amount of money is too large"
+    }
+  }
+}
+
+// Accrues a loan's fee and rebate on every day of a period, and posts them on the days for which
+// `calendar` returns true. It's asked once about each day, in order. If it fails, so does this
+// call.
+pub fn statement<E>(
+  opening: Position,
+  period: Period,
+  calendar: readonly fn(Date) -> Bool fails E,
+) -> Statement fails StatementRefusal | E {
+  if period.end < period.start { fail StatementRefusal.ends_before_start }
+
+  var business_days = List<Bool>()
+  for day in period.start.day_number()..period.end.day_number() {
+    business_days.push(calendar(Date.from_day_number(day)))
+  }
+
+  draw_up(opening, period, business_days)
+}
+
+// `business_days` has the calendar's answer for each day of the period.
+fn draw_up(opening: Position, period: Period, business_days: [Bool]) -> Statement
+    fails StatementRefusal {
+  first = period.start.day_number()
+  terms = opening.terms
+  var lines = List<Line>(), fees = Ledger.new(opening.fee), rebates = Ledger.new(opening.rebate)
+  for at, is_business_day in business_days {
+    date = Date.from_day_number(first + at)
+    cash = cash_per_share(terms.price, terms.margin, terms.step) else fail :too_large
+    fee = fees.book(terms.loan(terms.price, terms.fee_rate), date, is_business_day)
+    rebate = rebates.book(terms.loan(cash, terms.rebate_rate), date, is_business_day)
+    lines.push(Line { date, is_business_day, terms, cash_per_share: cash, fee, rebate })
+  }
+
+  Statement {
+    lines,
+    fee_total: fees.total,
+    rebate_total: rebates.total,
+    net: fees.total - rebates.total,
+    closing: Position { terms, fee: fees.leg, rebate: rebates.leg },
+  }
+}
+
+fn Terms.loan(self, price: Price, rate: BasisPoints) -> Loan {
+  Loan { quantity: @quantity, price, rate, day_count: @day_count }
+}
+
+// One leg, partway through a period. `products` adds up its days' products without their signs.
+type Ledger { leg: Leg, total: Int, products: U128 }
+
+fn Ledger.new(leg: Leg) -> Ledger { Ledger { leg, total: 0, products: u128.zero } }
+
+fn Ledger.book(edit self, loan: Loan, date: Date, is_business_day: Bool) -> Entry
+    fails StatementRefusal {
+  earnings = loan.earnings(ticks_on(loan.day_count, date)) catch _ { fail :too_large }
+  products = @products.checked_add(earnings.size) else fail :too_large
+  settled = earnings.settle(@leg.carry)
+  due = @leg.waiting.checked_add(settled.amount) else fail :too_large
+  (posted, waiting) = if is_business_day { (due, 0) } else { (0, due) }
+
+  @leg = Leg { carry: settled.carry, waiting }
+  @total += settled.amount
+  @products = products
+  Entry { amount: settled.amount, carry: settled.carry, posted, waiting }
+}
