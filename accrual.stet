@@ -6,7 +6,7 @@ must be proved
 must not panic
 must terminate
 
-part src/definitions, src/position, src/statement
+part src/changes, src/definitions, src/position, src/statement
 
 import json { Json }
 import time { Date, date_of_epoch_day, epoch_day }

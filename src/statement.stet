@@ -24,12 +24,19 @@ pub type Statement {
   pub readonly closing: Position,
 }
 
-pub type StatementRefusal = ends_before_start | too_large
+// A change is named by its index in the list that was given, counting from 0.
+pub type StatementRefusal =
+  | ends_before_start
+  | outside_period(Size)
+  | returns_too_many(Size)
+  | too_large
 
 pub StatementRefusal is Shown {
   fn text(self) -> Text {
     match self {
       :ends_before_start => "the period ends before it starts"
+      :outside_period(index) => "the change at index {index} is dated outside the period"
+      :returns_too_many(index) => "the change at index {index} returns more shares than are out"
       :too_large => "a product, a quantity or an amount of money is too large"
     }
   }
@@ -37,9 +44,10 @@ pub StatementRefusal is Shown {
 
 // Accrues a loan's fee and rebate on every day of a period, and posts them on the days for which
 // `calendar` returns true. It's asked once about each day, in order. If it fails, so does this
-// call.
+// call. The changes may be in any order, and those of one date apply in the order listed.
 pub fn statement<E>(
   opening: Position,
+  changes: [Change],
   period: Period,
   calendar: readonly fn(Date) -> Bool fails E,
 ) -> Statement fails StatementRefusal | E {
@@ -50,17 +58,19 @@ pub fn statement<E>(
     business_days.push(calendar(Date.from_day_number(day)))
   }
 
-  draw_up(opening, period, business_days)
+  draw_up(opening, changes, period, business_days)
 }
 
 // `business_days` has the calendar's answer for each day of the period.
-fn draw_up(opening: Position, period: Period, business_days: [Bool]) -> Statement
+fn draw_up(opening: Position, changes: [Change], period: Period, business_days: [Bool]) -> Statement
     fails StatementRefusal {
   first = period.start.day_number()
-  terms = opening.terms
-  var lines = List<Line>(), fees = Ledger.new(opening.fee), rebates = Ledger.new(opening.rebate)
+  by_day = indexes_by_day(changes, period)
+  var lines = List<Line>(), terms = opening.terms
+  var fees = Ledger.new(opening.fee), rebates = Ledger.new(opening.rebate)
   for at, is_business_day in business_days {
     date = Date.from_day_number(first + at)
+    terms = terms.after(changes, by_day[at])
     cash = cash_per_share(terms.price, terms.margin, terms.step) else fail :too_large
     fee = fees.book(terms.loan(terms.price, terms.fee_rate), date, is_business_day)
     rebate = rebates.book(terms.loan(cash, terms.rebate_rate), date, is_business_day)

@@ -3,7 +3,7 @@ import accrual { Period, Position, Statement, StatementRefusal, Terms }
 import ./helpers { amounts, between, is_business_day, leg, loan_a, postings, totals }
 
 fn statement_of(opening: Position, period: Period) -> Statement {
-  accrual.statement(opening, period, is_business_day)
+  accrual.statement(opening, [], period, is_business_day)
 }
 
 test "closed days accrue, and the next business day posts them" {
@@ -77,5 +77,9 @@ test "each leg has 128 bits of its own, and closed days count toward them" {
 
 test "a refusal says why" {
   expect "{StatementRefusal.ends_before_start}" == "the period ends before it starts"
+  expect "{StatementRefusal.outside_period(2)}"
+    == "the change at index 2 is dated outside the period"
+  expect "{StatementRefusal.returns_too_many(0)}"
+    == "the change at index 0 returns more shares than are out"
   expect "{StatementRefusal.too_large}".ends_with("is too large")
 }

@@ -1,0 +1,134 @@
+// Statements of loans that are marked, re-rated, lent and returned.
+import accrual { Action, Change, Period, Position, Statement, Terms, statement }
+import json
+import ./helpers { amounts, between, date, is_business_day, leg, loan_a, postings, totals }
+
+fn on(day: Str, action: Action) -> Change { Change { date: date(day), action } }
+
+fn statement_of(terms: Terms, changes: [Change], period: Period) -> Statement {
+  statement(Position.new(terms), changes, period, is_business_day)
+}
+
+const week = between("2027-01-07", "2027-01-13")
+const friday = between("2027-01-08", "2027-01-09")
+
+const week_of_changes: List<Change> = [
+  on("2027-01-11", :return_shares(10_000)),
+  on("2027-01-08", :set_price(19_010)),
+  on("2027-01-12", :set_rebate_rate(-50)),
+  on("2027-01-11", :set_fee_rate(150)),
+]
+
+test "each change counts from its date, wherever it's listed" {
+  days = statement_of(loan_a, week_of_changes, week)
+  marked = Terms { ..loan_a, price: 19_010 }
+  returned = Terms { ..marked, quantity: 15_000, fee_rate: 150 }
+  last = Terms { ..returned, rebate_rate: -50 }
+
+  expect days.lines.map(line => line.date.day) == [7, 8, 9, 10, 11, 12]
+  expect days.lines.map(line => line.is_business_day) == [true, true, false, false, true, true]
+  expect days.lines.map(line => line.terms) == [loan_a, marked, marked, marked, returned, last]
+  expect days.lines.map(line => line.cash_per_share)
+    == [19_100, 19_400, 19_400, 19_400, 19_400, 19_400]
+  expect amounts(days) == [
+    (4876, 56_371),
+    (4950, 57_257),
+    (4951, 57_257),
+    (4950, 57_257),
+    (11_882, 34_354),
+    (11_881, -4041),
+  ]
+  expect postings(days)
+    == [(4876, 56_371), (4950, 57_257), (0, 0), (0, 0), (21_783, 148_868), (11_881, -4041)]
+  expect totals(days) == (43_490, 258_455) and days.net == -214_965
+  expect days.closing == Position { terms: last, fee: leg("35/96", 0), rebate: leg("-5/36", 0) }
+}
+
+test "a statement can be split on a weekend, with its position saved in between" {
+  sunday = date("2027-01-10")
+  early_changes = week_of_changes.filter(change => change.date < sunday)
+  early = statement_of(loan_a, early_changes, Period { ..week, end: sunday })
+  expect totals(early) == (14_777, 170_885)
+  expect early.closing.fee == leg("11/32", 4951) and early.closing.rebate == leg("5/12", 57_257)
+
+  restored = json.decode<Position>(json.encode(early.closing))
+  late_changes = week_of_changes.filter(change => change.date >= sunday)
+  late = statement(restored, late_changes, Period { ..week, start: sunday }, is_business_day)
+  expect totals(late) == (28_713, 87_570)
+
+  whole = statement_of(loan_a, week_of_changes, week)
+  expect early.lines + late.lines == whole.lines and late.closing == whole.closing
+}
+
+test "changes of the same date apply in the order listed" {
+  lend = on("2027-01-08", :lend_shares(5000))
+  give_back = on("2027-01-08", :return_shares(28_000))
+  day = statement_of(loan_a, [lend, give_back], friday)
+  expect day.closing.terms.quantity == 2000 and postings(day) == [(390, 4509)]
+  expect statement_of(loan_a, [give_back, lend], friday) fails :returns_too_many(0)
+}
+
+test "a refusal names a change by its place in the list, and not by its turn" {
+  changes = [on("2027-01-12", :return_shares(15_001))] + week_of_changes
+  expect statement_of(loan_a, changes, week) fails :returns_too_many(0)
+  expect statement_of(loan_a, changes.reversed(), week) fails :returns_too_many(4)
+}
+
+test "a change that's dated outside the period is refused" {
+  outside = on(each("2027-01-07", "2027-01-09"), :set_price(19_010))
+  inside = on("2027-01-08", :set_price(19_010))
+  expect statement_of(loan_a, [outside], friday) fails :outside_period(0)
+  expect statement_of(loan_a, [inside, outside], friday) fails :outside_period(1)
+  expect statement_of(loan_a, [inside], between("2027-01-08", "2027-01-08")) fails :outside_period(
+    0
+  )
+}
+
+test "a loan that's wholly returned earns nothing, keeps its carries, and may be lent again" {
+  all_back = on("2027-01-10", :return_shares(25_000))
+  days = statement_of(loan_a, [all_back], between("2027-01-08", "2027-01-12"))
+  expect amounts(days) == [(4876, 56_371), (4876, 56_372), (0, 0), (0, 0)]
+  expect postings(days) == [(4876, 56_371), (0, 0), (0, 0), (4876, 56_372)]
+  expect days.closing == Position {
+    terms: Terms { ..loan_a, quantity: 0 },
+    fee: leg("29/48", 0),
+    rebate: leg("1/18", 0),
+  }
+
+  again = on("2027-01-12", :lend_shares(25_000))
+  tuesday = statement(days.closing, [again], between("2027-01-12", "2027-01-13"), is_business_day)
+  expect tuesday.closing == Position { terms: loan_a, fee: leg("29/32", 0), rebate: leg("7/12", 0) }
+}
+
+test "products of opposite signs add up toward the 128 bits, and don't cancel" {
+  huge = Terms {
+    ..loan_a,
+    quantity: 1_000_000_000_000,
+    price: 1_000_000,
+    fee_rate: 3_600_000,
+    margin: 0,
+  }
+
+  changes = [on("2027-01-05", :set_fee_rate(-3_600_000))]
+  days = statement_of(huge, changes, between("2027-01-04", "2027-01-06"))
+  expect amounts(days) == [(1_000_000_000_000_000_000, 0), (-1_000_000_000_000_000_000, 0)]
+  expect totals(days) == (0, 0)
+  expect statement_of(huge, changes, between("2027-01-04", "2027-01-07")) fails :too_large
+}
+
+test "a quantity may fill 64 bits, and may not pass them even for a moment" {
+  free = Terms { ..loan_a, price: 0 }
+  fill = on("2027-01-08", :lend_shares(Int.max_value() - 25_000))
+  expect statement_of(free, [fill], friday).closing.terms.quantity == Int.max_value()
+
+  changes = [fill, on("2027-01-08", :lend_shares(1)), on("2027-01-08", :return_shares(1))]
+  expect statement_of(free, changes, friday) fails :too_large
+}
+
+test "only a day's last price is turned into cash" {
+  terms = Terms { ..loan_a, margin: 105 }
+  slip = on("2027-01-08", :set_price(9_000_000_000_000))
+  mended = on("2027-01-08", :set_price(18_725))
+  expect statement_of(terms, [slip, mended], friday) == statement_of(terms, [], friday)
+  expect statement_of(terms, [mended, slip], friday) fails :too_large
+}
