@@ -6,7 +6,7 @@ import time { Date }
 
 const year_denominator = 360 * 365 * 366
 
-fn year_numerator(day_count: DayCount, date: Date) -> Int {
+pub fn year_numerator(day_count: DayCount, date: Date) -> Int {
   next = date.plus_days(1) else panic("a period's last day is before its end")
   is_leap_year = Date.of(date.year, 2, 29) is not none
   match day_count {
@@ -24,17 +24,17 @@ fn year_numerator(day_count: DayCount, date: Date) -> Int {
 }
 
 // A price has six places, a rate has four, and a basis point is 1/10,000.
-fn one_unit() -> Integer {
+pub fn one_unit() -> Integer {
   Integer.from_int(10).pow(6 + 4 + 4).mul_int(year_denominator)
 }
 
-fn whole_units(numerator: Integer) -> Int {
+pub fn whole_units(numerator: Integer) -> Int {
   division = numerator.div_rem_truncated(one_unit()) else panic("a unit isn't 0")
   division.quotient.to_int() else panic("a product of 128 bits is fewer than 2^63 units")
 }
 
 // The package's denominator is 30 times smaller than the model's.
-fn is_too_large(earned: Integer) -> Bool {
+pub fn is_too_large(earned: Integer) -> Bool {
   earned.abs().compare(Integer.from_int(30).shl(128)) >= 0
 }
 
