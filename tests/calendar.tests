@@ -1,6 +1,7 @@
-// accrue_on's claims can't say how a calendar is asked, so these watch one that's behind a port.
-import accrual { Carry, DayCount, Loan, Period, Refusal, accrue, accrue_on }
+// Claims can't say how a calendar is asked, so these watch one that's behind a port.
+import accrual { Carry, DayCount, Loan, Period, Position, Refusal, accrue, accrue_on, statement }
 import time { Date }
+import ./helpers { loan_a }
 
 data Outage { code: Int }
 
@@ -80,4 +81,37 @@ test "a calendar that fails with a Refusal fails the call with it" {
     Carry.zero(),
     has_earned_since,
   ) fails Refusal.ends_before_start
+}
+
+test "a statement asks its calendar once about each day, in order" (
+  start: Date,
+  days: Days,
+  open_days: u64,
+) {
+  period = Period { start, end: start.plus_days(days) else return }
+  exchange = FakeExchange { open_days }
+  with Exchange = exchange {
+    drawn = statement(Position.new(loan_a), [], period, date => Exchange.is_open(date))
+    expect dates_asked() == start.through(period.end).first_items(days)
+    expect drawn == statement(Position.new(loan_a), [], period, date => exchange.has(date))
+  }
+}
+
+test "a statement fails with its calendar's first failure, and doesn't ask again" (
+  start: Date,
+  days_before: Days,
+  days_after: Days,
+  open_days: u64,
+) {
+  down_from = start.plus_days(days_before) else return
+  period = Period { start, end: down_from.plus_days(1 + days_after) else return }
+  with Exchange = FakeExchange { open_days, down_from } {
+    expect statement(
+      Position.new(loan_a),
+      [],
+      period,
+      date => Exchange.is_open(date),
+    ) fails Outage { code: down_from.day_number() }
+    expect dates_asked() == start.through(down_from)
+  }
 }
