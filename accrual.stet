@@ -6,7 +6,7 @@ must be proved
 must not panic
 must terminate
 
-part src/changes, src/definitions, src/position, src/statement
+part src/changes, src/definitions, src/position, src/statement, src/statement_definitions
 
 import json { Json }
 import time { Date, date_of_epoch_day, epoch_day }

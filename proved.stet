@@ -6,8 +6,8 @@ part proofs/lemmas
 import json { Json }
 import time { Date, date_of_epoch_day, epoch_day }
 import ./accrual {
-  BasisPoints, Booking, Carry, DayCount, Loan, MinorUnits, Period, accrue, accrue_on, carry_after,
-  is_booked_day_by_day, parts_per_unit,
+  BasisPoints, Booking, Carry, Change, DayCount, Loan, MinorUnits, Period, Position, accrue,
+  accrue_on, carry_after, is_booked_day_by_day, parts_per_unit, statement,
 }
 import ./proofs/fractions { nothing_more_cancels }
 import ./src/day_count { day_ticks, thirty_360_position, ticks_per_year }
@@ -216,4 +216,18 @@ pub fn accrue_on_failing_calendar(
   calendar: readonly fn(Date) -> Bool fails CalendarFailure,
 ) -> accrual.Accrual fails accrual.Refusal | CalendarFailure {
   accrue_on(loan, period, carry_in, calendar)
+}
+
+// The same, for a statement.
+pub fn statement_with_failing_calendar(
+  opening: Position,
+  changes: [Change],
+  period: Period,
+  calendar: readonly fn(Date) -> Bool fails CalendarFailure,
+) -> accrual.Statement fails accrual.StatementRefusal | CalendarFailure {
+  statement(opening, changes, period, calendar)
+}
+
+pub proof fn a_saved_position_is_restored(position: Position) {
+  claim json.try_decode<Position>(json.encode(position)) == position
 }

@@ -14,10 +14,24 @@ pub type Action =
 // For each day of the period, returns the indexes of its changes, in the order listed.
 fn indexes_by_day(changes: [Change], period: Period) -> List<List<Size>> fails StatementRefusal {
   require period.start <= period.end
+  claim if succeeds {
+    result.size == epoch_day(period.end) - epoch_day(period.start)
+  }
+
+  claim if succeeds {
+    every indexes in result {
+      every index in indexes { index < changes.size }
+    }
+  }
 
   first = period.start.day_number()
   var by_day = List.filled(period.end.day_number() - first, List<Size>())
   for index, change in changes {
+    invariant by_day.size == epoch_day(period.end) - first
+    invariant every indexes in by_day {
+      indexes.size <= index and every listed in indexes { listed < index }
+    }
+
     if not (period.start <= change.date < period.end) { fail :outside_period(index) }
     by_day[change.date.day_number() - first].push(index)
   }
@@ -27,6 +41,8 @@ fn indexes_by_day(changes: [Change], period: Period) -> List<List<Size>> fails S
 
 // Returns the terms after the changes at these indexes, which apply one by one.
 fn Terms.after(self, changes: [Change], indexes: [Size]) -> Terms fails StatementRefusal {
+  proved require every index in indexes { index < changes.size }
+
   var terms = self
   for index in indexes {
     match changes[index].action {

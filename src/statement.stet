@@ -23,6 +23,13 @@ pub type Statement {
   pub readonly net: Int,
   pub readonly closing: Position,
 }
+  // The daily amounts add up to the totals.
+  claim @lines.sum(line => line.fee.amount) == @fee_total
+  claim @lines.sum(line => line.rebate.amount) == @rebate_total
+  claim @net == @fee_total - @rebate_total
+
+  // Nothing is posted on a closed day, or waits past a business day.
+  claim every line in @lines { posts_only_when_open(line) }
 
 // A change is named by its index in the list that was given, counting from 0.
 pub type StatementRefusal =
@@ -51,10 +58,14 @@ pub fn statement<E>(
   period: Period,
   calendar: readonly fn(Date) -> Bool fails E,
 ) -> Statement fails StatementRefusal | E {
+  claim if succeeds { accounts_for_every_unit(result, opening) }
+
   if period.end < period.start { fail StatementRefusal.ends_before_start }
 
   var business_days = List<Bool>()
   for day in period.start.day_number()..period.end.day_number() {
+    invariant business_days.size == day - epoch_day(period.start)
+
     business_days.push(calendar(Date.from_day_number(day)))
   }
 
@@ -64,11 +75,24 @@ pub fn statement<E>(
 // `business_days` has the calendar's answer for each day of the period.
 fn draw_up(opening: Position, changes: [Change], period: Period, business_days: [Bool]) -> Statement
     fails StatementRefusal {
+  proved require period.start <= period.end
+  proved require business_days.size == epoch_day(period.end) - epoch_day(period.start)
+  claim if succeeds { accounts_for_every_unit(result, opening) }
+
   first = period.start.day_number()
   by_day = indexes_by_day(changes, period)
   var lines = List<Line>(), terms = opening.terms
   var fees = Ledger.new(opening.fee), rebates = Ledger.new(opening.rebate)
   for at, is_business_day in business_days {
+    invariant lines.size == at
+    invariant every line in lines { posts_only_when_open(line) }
+    invariant fees.total == lines.sum(line => line.fee.amount)
+    invariant rebates.total == lines.sum(line => line.rebate.amount)
+    invariant opening.fee.waiting + fees.total
+      == lines.sum(line => line.fee.posted) + fees.leg.waiting
+    invariant opening.rebate.waiting + rebates.total
+      == lines.sum(line => line.rebate.posted) + rebates.leg.waiting
+
     date = Date.from_day_number(first + at)
     terms = terms.after(changes, by_day[at])
     cash = cash_per_share(terms.price, terms.margin, terms.step) else fail :too_large
@@ -92,6 +116,10 @@ fn Terms.loan(self, price: Price, rate: BasisPoints) -> Loan {
 
 // One leg, partway through a period. `products` adds up its days' products without their signs.
 type Ledger { leg: Leg, total: Int, products: U128 }
+  // So a total, and the difference of two, fit in an Int.
+  claim -@products.value() - parts_per_unit
+    < @total * parts_per_unit + @leg.carry.parts
+    < @products.value() + parts_per_unit
 
 fn Ledger.new(leg: Leg) -> Ledger { Ledger { leg, total: 0, products: u128.zero } }
 
