@@ -6,12 +6,13 @@ must be proved
 must not panic
 must terminate
 
+part proofs/statement
 part src/changes, src/definitions, src/position, src/statement, src/statement_definitions
 
 import json { Json }
 import time { Date, date_of_epoch_day, epoch_day }
 import u128 { U128 }
-import ./src/collateral { cash_per_share }
+import ./src/collateral { cash_per_share, cash_units }
 import ./src/day_count { day_ticks, ticks_on, ticks_per_year }
 import ./src/fixed_point { Earnings, fits_128_bits, less_time_fits }
 

@@ -1,13 +1,14 @@
 // Rules that follow from the package's claims. This file is only here to be proved.
 must be proved
 
-part proofs/lemmas
+part proofs/lemmas, proofs/statement_lemmas
 
 import json { Json }
 import time { Date, date_of_epoch_day, epoch_day }
 import ./accrual {
-  BasisPoints, Booking, Carry, Change, DayCount, Loan, MinorUnits, Period, Position, accrue,
-  accrue_on, carry_after, is_booked_day_by_day, parts_per_unit, statement,
+  BasisPoints, Booking, Carry, Change, DayCount, Line, Loan, MinorUnits, Period, Position, accrue,
+  accrue_on, carry_after, is_booked_day_by_day, parts_per_unit, position_after, products_fit,
+  statement,
 }
 import ./proofs/fractions { nothing_more_cancels }
 import ./src/day_count { day_ticks, thirty_360_position, ticks_per_year }
@@ -230,4 +231,48 @@ pub fn statement_with_failing_calendar(
 
 pub proof fn a_saved_position_is_restored(position: Position) {
   claim json.try_decode<Position>(json.encode(position)) == position
+}
+
+// Whatever days the calendar closes, a day's fee and rebate are what `accrue` gives for that day.
+pub proof fn each_day_is_what_accrue_gives(
+  opening: Position,
+  changes: [Change],
+  period: Period,
+  calendar: readonly fn(Date) -> Bool,
+  at: Size,
+  next: Date,
+) {
+  require epoch_day(next) == epoch_day(period.start) + at + 1, next <= period.end
+
+  claim if statement(opening, changes, period, calendar) returns drawn {
+    line = drawn.lines[at]
+    before = position_after(drawn.lines, at, opening)
+    fee = accrue(fee_loan(line), Period { start: line.date, end: next }, before.fee.carry)
+    rebate = accrue(rebate_loan(line), Period { start: line.date, end: next }, before.rebate.carry)
+    (line.fee.amount, line.fee.carry) == (fee.total, fee.carry)
+      and (line.rebate.amount, line.rebate.carry) == (rebate.total, rebate.carry)
+  }
+
+  if statement(opening, changes, period, calendar) returns drawn {
+    line = drawn.lines[at]
+    before = position_after(drawn.lines, at, opening)
+    each_product_fits(drawn.lines, at)
+    prove line.follows(before, changes)
+    accrue_one_day(fee_loan(line), Period { start: line.date, end: next }, before.fee.carry)
+    accrue_one_day(rebate_loan(line), Period { start: line.date, end: next }, before.rebate.carry)
+  }
+}
+
+spec fn fee_loan(line: Line) -> Loan {
+  terms = line.terms
+  Loan {
+    quantity: terms.quantity,
+    price: terms.price,
+    rate: terms.fee_rate,
+    day_count: terms.day_count,
+  }
+}
+
+spec fn rebate_loan(line: Line) -> Loan {
+  Loan { ..fee_loan(line), price: line.cash_per_share, rate: line.terms.rebate_rate }
 }

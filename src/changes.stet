@@ -18,9 +18,10 @@ fn indexes_by_day(changes: [Change], period: Period) -> List<List<Size>> fails S
     result.size == epoch_day(period.end) - epoch_day(period.start)
   }
 
+  claim succeeds == changes.all(change => period.has(change.date))
   claim if succeeds {
-    every indexes in result {
-      every index in indexes { index < changes.size }
+    every at, indexes in result {
+      are_indexes_on(indexes, changes, date_of_epoch_day(epoch_day(period.start) + at))
     }
   }
 
@@ -28,8 +29,9 @@ fn indexes_by_day(changes: [Change], period: Period) -> List<List<Size>> fails S
   var by_day = List.filled(period.end.day_number() - first, List<Size>())
   for index, change in changes {
     invariant by_day.size == epoch_day(period.end) - first
-    invariant every indexes in by_day {
-      indexes.size <= index and every listed in indexes { listed < index }
+    invariant changes[..index].all(earlier => period.has(earlier.date))
+    invariant every at, indexes in by_day {
+      are_indexes_on(indexes, changes[..index], date_of_epoch_day(first + at))
     }
 
     if not (period.start <= change.date < period.end) { fail :outside_period(index) }
@@ -40,11 +42,16 @@ fn indexes_by_day(changes: [Change], period: Period) -> List<List<Size>> fails S
 }
 
 // Returns the terms after the changes at these indexes, which apply one by one.
-fn Terms.after(self, changes: [Change], indexes: [Size]) -> Terms fails StatementRefusal {
-  proved require every index in indexes { index < changes.size }
+fn Terms.after(self, changes: [Change], indexes: [Size], date: ProofOnly<Date>) -> Terms
+    fails StatementRefusal {
+  proved require are_indexes_on(indexes, changes, date)
+  claim if succeeds { terms_after(self, changes_on(changes, date)) == result }
 
   var terms = self
-  for index in indexes {
+  for turn, index in indexes {
+    invariant terms_after(self, changes_on(changes, date)[..turn]) == terms
+
+    proof earlier_changes_come_first(changes, index, date)
     match changes[index].action {
       :set_price(price) => terms.price = price
       :set_fee_rate(rate) => terms.fee_rate = rate

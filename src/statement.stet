@@ -59,12 +59,21 @@ pub fn statement<E>(
   calendar: readonly fn(Date) -> Bool fails E,
 ) -> Statement fails StatementRefusal | E {
   claim if succeeds { accounts_for_every_unit(result, opening) }
+  claim if succeeds { are_lines_for(result.lines, opening, changes, period) }
+  claim if succeeds { shows_calendar(result.lines, calendar) }
+  claim if succeeds {
+    result.closing == position_after(result.lines, result.lines.size, opening)
+  }
 
   if period.end < period.start { fail StatementRefusal.ends_before_start }
 
   var business_days = List<Bool>()
   for day in period.start.day_number()..period.end.day_number() {
     invariant business_days.size == day - epoch_day(period.start)
+    invariant every at, is_business_day in business_days {
+      calendar(date_of_epoch_day(epoch_day(period.start) + at)) returns answer
+        and answer == is_business_day
+    }
 
     business_days.push(calendar(Date.from_day_number(day)))
   }
@@ -78,6 +87,14 @@ fn draw_up(opening: Position, changes: [Change], period: Period, business_days: 
   proved require period.start <= period.end
   proved require business_days.size == epoch_day(period.end) - epoch_day(period.start)
   claim if succeeds { accounts_for_every_unit(result, opening) }
+  claim if succeeds { are_lines_for(result.lines, opening, changes, period) }
+  claim if succeeds {
+    every at, line in result.lines { line.is_business_day == business_days[at] }
+  }
+
+  claim if succeeds {
+    result.closing == position_after(result.lines, result.lines.size, opening)
+  }
 
   first = period.start.day_number()
   by_day = indexes_by_day(changes, period)
@@ -85,6 +102,12 @@ fn draw_up(opening: Position, changes: [Change], period: Period, business_days: 
   var fees = Ledger.new(opening.fee), rebates = Ledger.new(opening.rebate)
   for at, is_business_day in business_days {
     invariant lines.size == at
+    invariant every day, line in lines { line.is_business_day == business_days[day] }
+    invariant is_drawn_day_by_day(lines, opening, changes, period.start)
+    invariant position_after(lines, at, opening)
+      == Position { terms, fee: fees.leg, rebate: rebates.leg }
+    invariant fees.products.value() == lines.sum(line => line.fee_product().abs())
+    invariant rebates.products.value() == lines.sum(line => line.rebate_product().abs())
     invariant every line in lines { posts_only_when_open(line) }
     invariant fees.total == lines.sum(line => line.fee.amount)
     invariant rebates.total == lines.sum(line => line.rebate.amount)
@@ -94,7 +117,7 @@ fn draw_up(opening: Position, changes: [Change], period: Period, business_days: 
       == lines.sum(line => line.rebate.posted) + rebates.leg.waiting
 
     date = Date.from_day_number(first + at)
-    terms = terms.after(changes, by_day[at])
+    terms = terms.after(changes, by_day[at], proof_only(date))
     cash = cash_per_share(terms.price, terms.margin, terms.step) else fail :too_large
     fee = fees.book(terms.loan(terms.price, terms.fee_rate), date, is_business_day)
     rebate = rebates.book(terms.loan(cash, terms.rebate_rate), date, is_business_day)
@@ -125,6 +148,15 @@ fn Ledger.new(leg: Leg) -> Ledger { Ledger { leg, total: 0, products: u128.zero 
 
 fn Ledger.book(edit self, loan: Loan, date: Date, is_business_day: Bool) -> Entry
     fails StatementRefusal {
+  spec product = loan.parts_per_tick() * day_ticks(loan.day_count, date)
+
+  claim if succeeds {
+    result.follows(old @leg, product, is_business_day)
+      and @leg == Leg { carry: result.carry, waiting: result.waiting }
+      and @total == old @total + result.amount
+      and @products.value() == (old @products).value() + product.abs()
+  }
+
   earnings = loan.earnings(ticks_on(loan.day_count, date)) catch _ { fail :too_large }
   products = @products.checked_add(earnings.size) else fail :too_large
   settled = earnings.settle(@leg.carry)
