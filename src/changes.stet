@@ -19,6 +19,12 @@ fn indexes_by_day(changes: [Change], period: Period) -> List<List<Size>> fails S
   }
 
   claim succeeds == changes.all(change => period.has(change.date))
+  claim if fails refusal {
+    refusal is :outside_period(index)
+      and index < changes.size
+      and not period.has(changes[index].date)
+  }
+
   claim if succeeds {
     every at, indexes in result {
       are_indexes_on(indexes, changes, date_of_epoch_day(epoch_day(period.start) + at))
@@ -46,6 +52,12 @@ fn Terms.after(self, changes: [Change], indexes: [Size], date: ProofOnly<Date>) 
     fails StatementRefusal {
   proved require are_indexes_on(indexes, changes, date)
   claim if succeeds { terms_after(self, changes_on(changes, date)) == result }
+  claim if fails refusal {
+    refusal is :too_large
+      or (refusal is :returns_too_many(index)
+        and returns_more_than(@quantity, changes, index)
+        and changes[index].date == date)
+  }
 
   var terms = self
   for turn, index in indexes {

@@ -58,6 +58,11 @@ pub fn statement<E>(
   period: Period,
   calendar: readonly fn(Date) -> Bool fails E,
 ) -> Statement fails StatementRefusal | E {
+  claim if fails StatementRefusal(refusal) { refusal.applies(opening, changes, period) }
+  claim if succeeds {
+    result.closing.terms.quantity == opening.terms.quantity + changes.sum(shares_added)
+  }
+
   claim if succeeds { accounts_for_every_unit(result, opening) }
   claim if succeeds { are_lines_for(result.lines, opening, changes, period) }
   claim if succeeds { shows_calendar(result.lines, calendar) }
@@ -86,6 +91,11 @@ fn draw_up(opening: Position, changes: [Change], period: Period, business_days: 
     fails StatementRefusal {
   proved require period.start <= period.end
   proved require business_days.size == epoch_day(period.end) - epoch_day(period.start)
+  claim if fails refusal { refusal.applies(opening, changes, period) }
+  claim if succeeds {
+    result.closing.terms.quantity == opening.terms.quantity + changes.sum(shares_added)
+  }
+
   claim if succeeds { accounts_for_every_unit(result, opening) }
   claim if succeeds { are_lines_for(result.lines, opening, changes, period) }
   claim if succeeds {
@@ -102,6 +112,7 @@ fn draw_up(opening: Position, changes: [Change], period: Period, business_days: 
   var fees = Ledger.new(opening.fee), rebates = Ledger.new(opening.rebate)
   for at, is_business_day in business_days {
     invariant lines.size == at
+    invariant terms.quantity == quantity_before(date_of_epoch_day(first + at), opening, changes)
     invariant every day, line in lines { line.is_business_day == business_days[day] }
     invariant is_drawn_day_by_day(lines, opening, changes, period.start)
     invariant position_after(lines, at, opening)
@@ -117,11 +128,14 @@ fn draw_up(opening: Position, changes: [Change], period: Period, business_days: 
       == lines.sum(line => line.rebate.posted) + rebates.leg.waiting
 
     date = Date.from_day_number(first + at)
+    proof one_more_day(date, opening, changes, date_of_epoch_day(first + at + 1))
     terms = terms.after(changes, by_day[at], proof_only(date))
     cash = cash_per_share(terms.price, terms.margin, terms.step) else fail :too_large
     fee = fees.book(terms.loan(terms.price, terms.fee_rate), date, is_business_day)
     rebate = rebates.book(terms.loan(cash, terms.rebate_rate), date, is_business_day)
-    lines.push(Line { date, is_business_day, terms, cash_per_share: cash, fee, rebate })
+    line = Line { date, is_business_day, terms, cash_per_share: cash, fee, rebate }
+    proof one_more_line(lines, line, opening, changes, period.start)
+    lines.push(line)
   }
 
   Statement {
@@ -150,6 +164,7 @@ fn Ledger.book(edit self, loan: Loan, date: Date, is_business_day: Bool) -> Entr
     fails StatementRefusal {
   spec product = loan.parts_per_tick() * day_ticks(loan.day_count, date)
 
+  claim if fails refusal { refusal is :too_large }
   claim if succeeds {
     result.follows(old @leg, product, is_business_day)
       and @leg == Leg { carry: result.carry, waiting: result.waiting }

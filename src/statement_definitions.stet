@@ -120,3 +120,32 @@ pub spec fn shows_calendar<E>(lines: [Line], calendar: fn(Date) -> Bool fails E)
     calendar(line.date) returns answer and answer == line.is_business_day
   }
 }
+
+// The shares that are out at the start of a date, before any of its changes.
+pub spec fn quantity_before(date: Date, opening: Position, changes: [Change]) -> Int {
+  opening.terms.quantity
+    + changes.sum(change => if change.date < date { shares_added(change) } else { 0 })
+}
+
+// The change returns more than is out when its turn comes, if its date began with this quantity.
+pub spec fn returns_more_than(quantity: Int, changes: [Change], index: Size) -> Bool {
+  index < changes.size
+    and changes[index].action is :return_shares(shares)
+    and shares > quantity + changes_on(changes[..index], changes[index].date).sum(shares_added)
+}
+
+// The refusal is true of these arguments, unless it's for size.
+pub spec fn StatementRefusal.applies(
+  self,
+  opening: Position,
+  changes: [Change],
+  period: Period,
+) -> Bool {
+  match self {
+    :ends_before_start => period.end < period.start
+    :outside_period(index) => index < changes.size and not period.has(changes[index].date)
+    :returns_too_many(index) => changes.get(index) is some(change)
+      and returns_more_than(quantity_before(change.date, opening, changes), changes, index)
+    :too_large => true
+  }
+}
