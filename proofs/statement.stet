@@ -59,3 +59,102 @@ proof fn one_more_line(
 
   claim is_drawn_day_by_day(lines + [line], opening, changes, start)
 }
+
+proof fn earlier_changes_apply(terms: Terms, changes: [Change], count: Int) {
+  require 0 <= count <= changes.size
+  decreases changes.size
+
+  claim if terms_after(terms, changes) is not none {
+    terms_after(terms, changes[..count]) is not none
+  }
+
+  if count < changes.size {
+    earlier_changes_apply(terms, changes[..changes.size - 1], count)
+  }
+}
+
+proof fn products_are_not_negative(lines: [Line]) {
+  claim lines.sum(line => line.fee_product().abs()) >= 0
+  claim lines.sum(line => line.rebate_product().abs()) >= 0
+}
+
+internal proof fn parts_fit(lines: [Line], days: Int) {
+  require 0 <= days <= lines.size, products_fit(lines)
+
+  claim products_fit(lines[..days]) and products_fit(lines[days..])
+
+  products_are_not_negative(lines[..days])
+  products_are_not_negative(lines[days..])
+  prove lines[..days] + lines[days..] == lines
+
+  sum_join(lines[..days], lines[days..], line => line.fee_product().abs())
+  sum_join(lines[..days], lines[days..], line => line.rebate_product().abs())
+}
+
+spec fn shows_answers(lines: [Line], business_days: [Bool]) -> Bool {
+  every at, line in lines { business_days.get(at) == line.is_business_day }
+}
+
+spec fn StatementRefusal.applies_on(self, date: Date, quantity: Int, changes: [Change]) -> Bool {
+  self is :too_large
+    or (self is :returns_too_many(index)
+      and returns_more_than(quantity, changes, index)
+      and changes[index].date == date)
+}
+
+spec fn Ledger.has_room_for(self, product: Int) -> Bool {
+  fits_128_bits(@products.value() + product.abs())
+}
+
+spec fn Ledger.has_taken(self, entry: Entry, product: Int, before: Ledger) -> Bool {
+  @leg == Leg { carry: entry.carry, waiting: entry.waiting }
+    and @total == before.total + entry.amount
+    and entry.posted + entry.waiting == before.leg.waiting + entry.amount
+    and @products.value() == before.products.value() + product.abs()
+}
+
+// The line may be the next in these books.
+spec fn Books.can_take(
+  self,
+  line: Line,
+  changes: [Change],
+  date: Date,
+  is_business_day: Bool,
+) -> Bool {
+  line.date == date
+    and line.is_business_day == is_business_day
+    and line.follows(@position(), changes)
+    and @fees.has_room_for(line.fee_product())
+    and @rebates.has_room_for(line.rebate_product())
+}
+
+spec fn Books.adds_up(self, lines: [Line], opening: Position) -> Bool {
+  @fees.total == lines.sum(line => line.fee.amount)
+    and @rebates.total == lines.sum(line => line.rebate.amount)
+    and @fees.products.value() == lines.sum(line => line.fee_product().abs())
+    and @rebates.products.value() == lines.sum(line => line.rebate_product().abs())
+    and opening.fee.waiting + @fees.total == lines.sum(line => line.fee.posted) + @fees.leg.waiting
+    and opening.rebate.waiting + @rebates.total
+      == lines.sum(line => line.rebate.posted) + @rebates.leg.waiting
+}
+
+// The line that's wanted next follows from the lines so far, and its products fit with theirs.
+proof fn next_line_is_wanted(
+  wanted: [Line],
+  lines: [Line],
+  opening: Position,
+  changes: [Change],
+  period: Period,
+) {
+  require are_lines_for(wanted, opening, changes, period)
+  require lines.size < wanted.size, lines == wanted[..lines.size]
+
+  line = wanted[lines.size]
+  claim line.date == date_of_epoch_day(epoch_day(period.start) + lines.size)
+  claim line.follows(position_after(lines, lines.size, opening), changes)
+  claim fits_128_bits(lines.sum(done => done.fee_product().abs()) + line.fee_product().abs())
+  claim fits_128_bits(lines.sum(done => done.rebate_product().abs()) + line.rebate_product().abs())
+
+  parts_fit(wanted, lines.size + 1)
+  prove wanted[..lines.size + 1] == lines + [line]
+}

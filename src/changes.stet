@@ -51,19 +51,16 @@ fn indexes_by_day(changes: [Change], period: Period) -> List<List<Size>> fails S
 fn Terms.after(self, changes: [Change], indexes: [Size], date: ProofOnly<Date>) -> Terms
     fails StatementRefusal {
   proved require are_indexes_on(indexes, changes, date)
+  claim succeeds == (terms_after(self, changes_on(changes, date)) is not none)
   claim if succeeds { terms_after(self, changes_on(changes, date)) == result }
-  claim if fails refusal {
-    refusal is :too_large
-      or (refusal is :returns_too_many(index)
-        and returns_more_than(@quantity, changes, index)
-        and changes[index].date == date)
-  }
+  claim if fails refusal { refusal.applies_on(date, @quantity, changes) }
 
   var terms = self
   for turn, index in indexes {
     invariant terms_after(self, changes_on(changes, date)[..turn]) == terms
 
     proof earlier_changes_come_first(changes, index, date)
+    proof earlier_changes_apply(self, changes_on(changes, date), turn + 1)
     match changes[index].action {
       :set_price(price) => terms.price = price
       :set_fee_rate(rate) => terms.fee_rate = rate

@@ -70,6 +70,13 @@ pub fn statement<E>(
     result.closing == position_after(result.lines, result.lines.size, opening)
   }
 
+  // If any lines meet the rules, then the call isn't refused, and gives those lines.
+  claim every wanted: [Line] {
+    if are_lines_for(wanted, opening, changes, period) and shows_calendar(wanted, calendar) {
+      succeeds and result.lines == wanted
+    }
+  }
+
   if period.end < period.start { fail StatementRefusal.ends_before_start }
 
   var business_days = List<Bool>()
@@ -93,58 +100,101 @@ fn draw_up(opening: Position, changes: [Change], period: Period, business_days: 
   proved require business_days.size == epoch_day(period.end) - epoch_day(period.start)
   claim if fails refusal { refusal.applies(opening, changes, period) }
   claim if succeeds {
-    result.closing.terms.quantity == opening.terms.quantity + changes.sum(shares_added)
+    are_lines_for(result.lines, opening, changes, period)
+      and shows_answers(result.lines, business_days)
+      and result.closing == position_after(result.lines, result.lines.size, opening)
+      and result.closing.terms.quantity == opening.terms.quantity + changes.sum(shares_added)
+      and accounts_for_every_unit(result, opening)
   }
 
-  claim if succeeds { accounts_for_every_unit(result, opening) }
-  claim if succeeds { are_lines_for(result.lines, opening, changes, period) }
-  claim if succeeds {
-    every at, line in result.lines { line.is_business_day == business_days[at] }
-  }
-
-  claim if succeeds {
-    result.closing == position_after(result.lines, result.lines.size, opening)
+  claim every wanted: [Line] {
+    if are_lines_for(wanted, opening, changes, period) and shows_answers(wanted, business_days) {
+      succeeds and result.lines == wanted
+    }
   }
 
   first = period.start.day_number()
   by_day = indexes_by_day(changes, period)
-  var lines = List<Line>(), terms = opening.terms
-  var fees = Ledger.new(opening.fee), rebates = Ledger.new(opening.rebate)
+  var lines = List<Line>(), books = Books.new(opening)
   for at, is_business_day in business_days {
-    invariant lines.size == at
-    invariant terms.quantity == quantity_before(date_of_epoch_day(first + at), opening, changes)
-    invariant every day, line in lines { line.is_business_day == business_days[day] }
+    invariant lines.size == at and shows_answers(lines, business_days)
     invariant is_drawn_day_by_day(lines, opening, changes, period.start)
-    invariant position_after(lines, at, opening)
-      == Position { terms, fee: fees.leg, rebate: rebates.leg }
-    invariant fees.products.value() == lines.sum(line => line.fee_product().abs())
-    invariant rebates.products.value() == lines.sum(line => line.rebate_product().abs())
     invariant every line in lines { posts_only_when_open(line) }
-    invariant fees.total == lines.sum(line => line.fee.amount)
-    invariant rebates.total == lines.sum(line => line.rebate.amount)
-    invariant opening.fee.waiting + fees.total
-      == lines.sum(line => line.fee.posted) + fees.leg.waiting
-    invariant opening.rebate.waiting + rebates.total
-      == lines.sum(line => line.rebate.posted) + rebates.leg.waiting
+    invariant books.position() == position_after(lines, at, opening)
+    invariant books.terms.quantity
+      == quantity_before(date_of_epoch_day(first + at), opening, changes)
+    invariant books.adds_up(lines, opening)
+    invariant every wanted: [Line] {
+      if are_lines_for(wanted, opening, changes, period) and shows_answers(wanted, business_days) {
+        lines == wanted[..at]
+      }
+    }
 
     date = Date.from_day_number(first + at)
+    prove every wanted: [Line] {
+      if are_lines_for(wanted, opening, changes, period) and shows_answers(wanted, business_days) {
+        books.can_take(wanted[at], changes, date, is_business_day)
+      }
+    } by {
+      next_line_is_wanted(wanted, lines, opening, changes, period)
+    }
+
     proof one_more_day(date, opening, changes, date_of_epoch_day(first + at + 1))
-    terms = terms.after(changes, by_day[at], proof_only(date))
-    cash = cash_per_share(terms.price, terms.margin, terms.step) else fail :too_large
-    fee = fees.book(terms.loan(terms.price, terms.fee_rate), date, is_business_day)
-    rebate = rebates.book(terms.loan(cash, terms.rebate_rate), date, is_business_day)
-    line = Line { date, is_business_day, terms, cash_per_share: cash, fee, rebate }
+    line = books.book_day(changes, by_day[at], date, is_business_day)
     proof one_more_line(lines, line, opening, changes, period.start)
     lines.push(line)
   }
 
+  (fee_total, rebate_total) = (books.fees.total, books.rebates.total)
   Statement {
     lines,
-    fee_total: fees.total,
-    rebate_total: rebates.total,
-    net: fees.total - rebates.total,
-    closing: Position { terms, fee: fees.leg, rebate: rebates.leg },
+    fee_total,
+    rebate_total,
+    net: fee_total - rebate_total,
+    closing: books.position(),
   }
+}
+
+// A loan, partway through a period.
+type Books { terms: Terms, fees: Ledger, rebates: Ledger }
+
+fn Books.new(opening: Position) -> Books {
+  Books { terms: opening.terms, fees: Ledger.new(opening.fee), rebates: Ledger.new(opening.rebate) }
+}
+
+fn Books.position(self) -> Position {
+  Position { terms: @terms, fee: @fees.leg, rebate: @rebates.leg }
+}
+
+// Applies the date's changes, which are at these indexes, and then books both legs.
+fn Books.book_day(
+  edit self,
+  changes: [Change],
+  indexes: [Size],
+  date: Date,
+  is_business_day: Bool,
+) -> Line fails StatementRefusal {
+  proved require are_indexes_on(indexes, changes, date)
+  claim if fails refusal { refusal.applies_on(date, old @terms.quantity, changes) }
+  claim if succeeds {
+    (old self).can_take(result, changes, date, is_business_day)
+      and posts_only_when_open(result)
+      and @terms == result.terms
+      and @terms.quantity == old @terms.quantity + changes_on(changes, date).sum(shares_added)
+      and @fees.has_taken(result.fee, result.fee_product(), old @fees)
+      and @rebates.has_taken(result.rebate, result.rebate_product(), old @rebates)
+  }
+
+  claim every wanted: Line {
+    if (old self).can_take(wanted, changes, date, is_business_day) { succeeds and result == wanted }
+  }
+
+  terms = @terms.after(changes, indexes, proof_only(date))
+  cash = cash_per_share(terms.price, terms.margin, terms.step) else fail :too_large
+  fee = @fees.book(terms.loan(terms.price, terms.fee_rate), date, is_business_day)
+  rebate = @rebates.book(terms.loan(cash, terms.rebate_rate), date, is_business_day)
+  @terms = terms
+  Line { date, is_business_day, terms, cash_per_share: cash, fee, rebate }
 }
 
 fn Terms.loan(self, price: Price, rate: BasisPoints) -> Loan {
@@ -163,20 +213,20 @@ fn Ledger.new(leg: Leg) -> Ledger { Ledger { leg, total: 0, products: u128.zero 
 fn Ledger.book(edit self, loan: Loan, date: Date, is_business_day: Bool) -> Entry
     fails StatementRefusal {
   spec product = loan.parts_per_tick() * day_ticks(loan.day_count, date)
+  spec due = (old @leg).waiting + ((old @leg).carry.parts + product) / parts_per_unit
+  spec fits = (old self).has_room_for(product) and Int.min_value() <= due <= Int.max_value()
 
+  claim succeeds == fits
   claim if fails refusal { refusal is :too_large }
   claim if succeeds {
-    result.follows(old @leg, product, is_business_day)
-      and @leg == Leg { carry: result.carry, waiting: result.waiting }
-      and @total == old @total + result.amount
-      and @products.value() == (old @products).value() + product.abs()
+    result.follows(old @leg, product, is_business_day) and @has_taken(result, product, old self)
   }
 
   earnings = loan.earnings(ticks_on(loan.day_count, date)) catch _ { fail :too_large }
   products = @products.checked_add(earnings.size) else fail :too_large
   settled = earnings.settle(@leg.carry)
-  due = @leg.waiting.checked_add(settled.amount) else fail :too_large
-  (posted, waiting) = if is_business_day { (due, 0) } else { (0, due) }
+  unposted = @leg.waiting.checked_add(settled.amount) else fail :too_large
+  (posted, waiting) = if is_business_day { (unposted, 0) } else { (0, unposted) }
 
   @leg = Leg { carry: settled.carry, waiting }
   @total += settled.amount

@@ -50,10 +50,12 @@ pub spec fn shares_added(change: Change) -> Int {
 
 // What a day earns, in parts. Whether it's a business day doesn't come into it.
 pub spec fn Line.fee_product(self) -> Int {
+  opaque
   @terms.quantity * @terms.price.units * @terms.fee_rate.units * day_ticks(@terms.day_count, @date)
 }
 
 pub spec fn Line.rebate_product(self) -> Int {
+  opaque
   @terms.quantity * @cash_per_share.units * @terms.rebate_rate.units
     * day_ticks(@terms.day_count, @date)
 }
@@ -68,6 +70,7 @@ pub spec fn Entry.follows(self, before: Leg, product: Int, is_business_day: Bool
 
 // The line follows from the position before it and its own date's changes, and from nothing else.
 pub spec fn Line.follows(self, before: Position, changes: [Change]) -> Bool {
+  opaque
   terms_after(before.terms, changes_on(changes, @date)) == @terms
     and @cash_per_share.units == cash_units(@terms.price, @terms.margin, @terms.step)
     and @fee.follows(before.fee, @fee_product(), @is_business_day)
