@@ -7,8 +7,8 @@ import json { Json }
 import time { Date, date_of_epoch_day, epoch_day }
 import ./accrual {
   BasisPoints, Booking, Carry, Change, DayCount, Line, Loan, MinorUnits, Period, Position, accrue,
-  accrue_on, carry_after, is_booked_day_by_day, parts_per_unit, position_after, products_fit,
-  statement,
+  accrue_on, carry_after, is_booked_day_by_day, parts_per_unit, are_lines_for, changes_on,
+  is_drawn_day_by_day, parts_fit, shows_calendar, position_after, products_fit, statement,
 }
 import ./proofs/fractions { nothing_more_cancels }
 import ./src/day_count { day_ticks, thirty_360_position, ticks_per_year }
@@ -275,4 +275,42 @@ spec fn fee_loan(line: Line) -> Loan {
 
 spec fn rebate_loan(line: Line) -> Loan {
   Loan { ..fee_loan(line), price: line.cash_per_share, rate: line.terms.rebate_rate }
+}
+
+// If a statement is given, then so are its two parts, with the same lines and closing position.
+pub proof fn splitting_a_statement_changes_nothing(
+  opening: Position,
+  changes: [Change],
+  period: Period,
+  middle: Date,
+  calendar: readonly fn(Date) -> Bool,
+) {
+  require period.start <= middle <= period.end
+
+  (first, second) = (Period { ..period, end: middle }, Period { ..period, start: middle })
+  claim if statement(opening, changes, period, calendar) returns whole {
+    early = statement(opening, changes_in(changes, first), first, calendar)
+    late = statement(early.closing, changes_in(changes, second), second, calendar)
+    early.lines + late.lines == whole.lines
+      and late.closing == whole.closing
+      and early.fee_total + late.fee_total == whole.fee_total
+      and early.rebate_total + late.rebate_total == whole.rebate_total
+  }
+
+  if statement(opening, changes, period, calendar) returns whole {
+    days = epoch_day(middle) - epoch_day(period.start)
+    lines_split(whole.lines, opening, changes, period, middle)
+    prove shows_calendar(whole.lines[..days], calendar)
+      and shows_calendar(whole.lines[days..], calendar)
+    early = statement(opening, changes_in(changes, first), first, calendar)
+    prove early.lines == whole.lines[..days]
+    prove early.closing == position_after(whole.lines, days, opening)
+    late = statement(early.closing, changes_in(changes, second), second, calendar)
+    prove late.lines == whole.lines[days..]
+    prove early.lines + late.lines == whole.lines
+  }
+}
+
+spec fn changes_in(changes: [Change], period: Period) -> [Change] {
+  changes.filter(change => period.has(change.date))
 }

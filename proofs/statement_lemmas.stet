@@ -24,3 +24,64 @@ proof fn each_product_fits(lines: [Line], at: Size) {
   sum_without(lines, at, line => line.fee_product().abs())
   sum_without(lines, at, line => line.rebate_product().abs())
 }
+
+proof fn a_part_keeps_its_changes(changes: [Change], period: Period, date: Date) {
+  require period.has(date)
+
+  claim changes_on(changes_in(changes, period), date) == changes_on(changes, date)
+}
+
+proof fn has_each_of_its_days(period: Period, day: Int) {
+  require epoch_day(period.start) <= day < epoch_day(period.end)
+
+  claim period.has(date_of_epoch_day(day))
+}
+
+// A run of a statement's lines follows from the position before it, and from its own changes.
+proof fn a_part_follows(
+  lines: [Line],
+  opening: Position,
+  changes: [Change],
+  start: Date,
+  span: Period,
+) {
+  (from, to) = (epoch_day(span.start) - epoch_day(start), epoch_day(span.end) - epoch_day(start))
+
+  require 0 <= from <= to <= lines.size, is_drawn_day_by_day(lines, opening, changes, start)
+
+  before = position_after(lines, from, opening)
+  claim is_drawn_day_by_day(lines[from..to], before, changes_in(changes, span), span.start)
+
+  prove every at in 0..to - from {
+    lines[from + at].follows(position_after(lines[from..to], at, before), changes_in(changes, span))
+  } by {
+    prove position_after(lines[from..to], at, before) == position_after(lines, from + at, opening)
+    has_each_of_its_days(span, epoch_day(span.start) + at)
+    prove lines[from + at].date == date_of_epoch_day(epoch_day(span.start) + at)
+    a_part_keeps_its_changes(changes, span, lines[from + at].date)
+  }
+}
+
+proof fn lines_split(
+  lines: [Line],
+  opening: Position,
+  changes: [Change],
+  period: Period,
+  middle: Date,
+) {
+  require period.start <= middle <= period.end, are_lines_for(lines, opening, changes, period)
+
+  days = epoch_day(middle) - epoch_day(period.start)
+  (first, second) = (Period { ..period, end: middle }, Period { ..period, start: middle })
+  claim are_lines_for(lines[..days], opening, changes_in(changes, first), first)
+  claim are_lines_for(
+    lines[days..],
+    position_after(lines, days, opening),
+    changes_in(changes, second),
+    second,
+  )
+
+  parts_fit(lines, days)
+  a_part_follows(lines, opening, changes, period.start, first)
+  a_part_follows(lines, opening, changes, period.start, second)
+}
