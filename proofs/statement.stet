@@ -1,17 +1,17 @@
 // The lemmas that a statement's own claims rest on.
 part of accrual
 
-// These are the indexes of the date's changes, in the order listed.
-spec fn are_indexes_on(indexes: [Size], changes: [Change], date: Date) -> Bool {
-  indexes.size == changes_on(changes, date).size and every turn, index in indexes {
-    index < changes.size
-      and changes[index].date == date
-      and changes_on(changes[..index], date).size == turn
+// These are all of the date's changes, in the order listed.
+spec fn are_listed_on(listed: [Listed], changes: [Change], date: Date) -> Bool {
+  listed.size == changes_on(changes, date).size and every turn, item in listed {
+    item.index < changes.size
+      and changes[item.index] == Change { date, action: item.action }
+      and changes_on(changes[..item.index], date).size == turn
   }
 }
 
-proof fn one_more_change(changes: [Change], index: Size, date: Date) {
-  require index < changes.size
+proof fn one_more_change(changes: [Change], index: Int, date: Date) {
+  require 0 <= index < changes.size
 
   claim changes_on(changes[..index + 1], date)
     == changes_on(changes[..index], date)

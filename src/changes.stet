@@ -11,8 +11,11 @@ pub type Action =
   | lend_shares(Quantity)
   | return_shares(Quantity)
 
-// For each day of the period, returns the indexes of its changes, in the order listed.
-fn indexes_by_day(changes: [Change], period: Period) -> List<List<Size>> fails StatementRefusal {
+// A change's action, and its index in the caller's list.
+data Listed { index: Size, action: Action }
+
+// Returns the changes for each day of the period, in the order listed.
+fn changes_by_day(changes: [Change], period: Period) -> List<List<Listed>> fails StatementRefusal {
   require period.start <= period.end
   claim if succeeds {
     result.size == epoch_day(period.end) - epoch_day(period.start)
@@ -26,42 +29,47 @@ fn indexes_by_day(changes: [Change], period: Period) -> List<List<Size>> fails S
   }
 
   claim if succeeds {
-    every at, indexes in result {
-      are_indexes_on(indexes, changes, date_of_epoch_day(epoch_day(period.start) + at))
+    every at, listed in result {
+      are_listed_on(listed, changes, date_of_epoch_day(epoch_day(period.start) + at))
     }
   }
 
   first = period.start.day_number()
-  var by_day = List.filled(period.end.day_number() - first, List<Size>())
+  var by_day = List.filled(period.end.day_number() - first, List<Listed>())
   for index, change in changes {
     invariant by_day.size == epoch_day(period.end) - first
+    invariant every listed in by_day { listed.size <= index }
     invariant changes[..index].all(earlier => period.has(earlier.date))
-    invariant every at, indexes in by_day {
-      are_indexes_on(indexes, changes[..index], date_of_epoch_day(first + at))
+    invariant every at, listed in by_day {
+      are_listed_on(listed, changes[..index], date_of_epoch_day(first + at))
     }
 
     if not (period.start <= change.date < period.end) { fail :outside_period(index) }
-    by_day[change.date.day_number() - first].push(index)
+    by_day[change.date.day_number() - first].push(Listed { index, action: change.action })
   }
 
   by_day
 }
 
-// Returns the terms after the changes at these indexes, which apply one by one.
-fn Terms.after(self, changes: [Change], indexes: [Size], date: ProofOnly<Date>) -> Terms
-    fails StatementRefusal {
-  proved require are_indexes_on(indexes, changes, date)
+// Returns the terms after a date's changes, which apply one by one.
+fn Terms.after(
+  self,
+  listed: [Listed],
+  changes: ProofOnly<List<Change>>,
+  date: ProofOnly<Date>,
+) -> Terms fails StatementRefusal {
+  proved require are_listed_on(listed, changes, date)
   claim succeeds == (terms_after(self, changes_on(changes, date)) is not none)
   claim if succeeds { terms_after(self, changes_on(changes, date)) == result }
   claim if fails refusal { refusal.applies_on(date, @quantity, changes) }
 
   var terms = self
-  for turn, index in indexes {
+  for turn, change in listed {
     invariant terms_after(self, changes_on(changes, date)[..turn]) == terms
 
-    proof earlier_changes_come_first(changes, index, date)
+    proof earlier_changes_come_first(changes, change.index, date)
     proof earlier_changes_apply(self, changes_on(changes, date), turn + 1)
-    match changes[index].action {
+    match change.action {
       :set_price(price) => terms.price = price
       :set_fee_rate(rate) => terms.fee_rate = rate
       :set_rebate_rate(rate) => terms.rebate_rate = rate
@@ -69,7 +77,7 @@ fn Terms.after(self, changes: [Change], indexes: [Size], date: ProofOnly<Date>) 
         terms.quantity = terms.quantity.checked_add(shares) else fail :too_large
       }
       :return_shares(shares) => {
-        if shares > terms.quantity { fail :returns_too_many(index) }
+        if shares > terms.quantity { fail :returns_too_many(change.index) }
         terms.quantity -= shares
       }
     }

@@ -58,6 +58,8 @@ pub fn statement<E>(
   period: Period,
   calendar: readonly fn(Date) -> Bool fails E,
 ) -> Statement fails StatementRefusal | E {
+  // The proof about splitting needs this, to know that the calls for both parts return.
+  claim never panics
   claim if fails StatementRefusal(refusal) { refusal.applies(opening, changes, period) }
   claim if succeeds {
     result.closing.terms.quantity == opening.terms.quantity + changes.sum(shares_added)
@@ -96,8 +98,9 @@ pub fn statement<E>(
 // `business_days` has the calendar's answer for each day of the period.
 fn draw_up(opening: Position, changes: [Change], period: Period, business_days: [Bool]) -> Statement
     fails StatementRefusal {
-  proved require period.start <= period.end
-  proved require business_days.size == epoch_day(period.end) - epoch_day(period.start)
+  // With `proved require`, an importer's `must not panic` couldn't prove this function's guards.
+  require period.start <= period.end
+  require business_days.size == period.end.day_number() - period.start.day_number()
   claim if fails refusal { refusal.applies(opening, changes, period) }
   claim if succeeds {
     are_lines_for(result.lines, opening, changes, period)
@@ -114,7 +117,7 @@ fn draw_up(opening: Position, changes: [Change], period: Period, business_days: 
   }
 
   first = period.start.day_number()
-  by_day = indexes_by_day(changes, period)
+  by_day = changes_by_day(changes, period)
   var lines = List<Line>(), books = Books.new(opening)
   for at, is_business_day in business_days {
     invariant lines.size == at and shows_answers(lines, business_days)
@@ -140,7 +143,7 @@ fn draw_up(opening: Position, changes: [Change], period: Period, business_days: 
     }
 
     proof one_more_day(date, opening, changes, date_of_epoch_day(first + at + 1))
-    line = books.book_day(changes, by_day[at], date, is_business_day)
+    line = books.book_day(date, is_business_day, by_day[at], proof_only(changes))
     proof one_more_line(lines, line, opening, changes, period.start)
     lines.push(line)
   }
@@ -166,15 +169,15 @@ fn Books.position(self) -> Position {
   Position { terms: @terms, fee: @fees.leg, rebate: @rebates.leg }
 }
 
-// Applies the date's changes, which are at these indexes, and then books both legs.
+// Applies the date's changes, and then books both legs.
 fn Books.book_day(
   edit self,
-  changes: [Change],
-  indexes: [Size],
   date: Date,
   is_business_day: Bool,
+  listed: [Listed],
+  changes: ProofOnly<List<Change>>,
 ) -> Line fails StatementRefusal {
-  proved require are_indexes_on(indexes, changes, date)
+  proved require are_listed_on(listed, changes, date)
   claim if fails refusal { refusal.applies_on(date, old @terms.quantity, changes) }
   claim if succeeds {
     (old self).can_take(result, changes, date, is_business_day)
@@ -189,7 +192,7 @@ fn Books.book_day(
     if (old self).can_take(wanted, changes, date, is_business_day) { succeeds and result == wanted }
   }
 
-  terms = @terms.after(changes, indexes, proof_only(date))
+  terms = @terms.after(listed, changes, proof_only(date))
   cash = cash_per_share(terms.price, terms.margin, terms.step) else fail :too_large
   fee = @fees.book(terms.loan(terms.price, terms.fee_rate), date, is_business_day)
   rebate = @rebates.book(terms.loan(cash, terms.rebate_rate), date, is_business_day)
