@@ -302,12 +302,13 @@ pub proof fn splitting_a_statement_changes_nothing(
     lines_split(whole.lines, opening, changes, period, middle)
     prove shows_calendar(whole.lines[..days], calendar)
       and shows_calendar(whole.lines[days..], calendar)
+
+    // Each half of the whole's lines meets the rules for its part, so they're what that part gives.
     early = statement(opening, changes_in(changes, first), first, calendar)
     prove early.lines == whole.lines[..days]
     prove early.closing == position_after(whole.lines, days, opening)
     late = statement(early.closing, changes_in(changes, second), second, calendar)
     prove late.lines == whole.lines[days..]
-    prove early.lines + late.lines == whole.lines
   }
 }
 

@@ -25,9 +25,6 @@ proof fn earlier_changes_come_first(changes: [Change], index: Size, date: Date) 
   claim earlier.size < changes_on(changes, date).size
   claim changes_on(changes, date)[..earlier.size] == earlier
   claim changes_on(changes, date)[earlier.size] == changes[index]
-
-  one_more_change(changes, index, date)
-  filter_join(changes[..index + 1], changes[index + 1..], change => change.date == date)
 }
 
 proof fn one_more_day(date: Date, opening: Position, changes: [Change], next: Date) {
@@ -40,9 +37,7 @@ proof fn one_more_day(date: Date, opening: Position, changes: [Change], next: Da
   if changes.last() is some(last) {
     one_more_day(date, opening, changes[..changes.size - 1], next)
     one_more_change(changes, changes.size - 1, date)
-    time.epoch_day_round_trip(date)
     time.epoch_day_round_trip(last.date)
-    prove (last.date < next) == (last.date < date or last.date == date)
   }
 }
 
@@ -85,10 +80,6 @@ internal proof fn parts_fit(lines: [Line], days: Int) {
 
   products_are_not_negative(lines[..days])
   products_are_not_negative(lines[days..])
-  prove lines[..days] + lines[days..] == lines
-
-  sum_join(lines[..days], lines[days..], line => line.fee_product().abs())
-  sum_join(lines[..days], lines[days..], line => line.rebate_product().abs())
 }
 
 spec fn shows_answers(lines: [Line], business_days: [Bool]) -> Bool {
@@ -156,5 +147,4 @@ proof fn next_line_is_wanted(
   claim fits_128_bits(lines.sum(done => done.rebate_product().abs()) + line.rebate_product().abs())
 
   parts_fit(wanted, lines.size + 1)
-  prove wanted[..lines.size + 1] == lines + [line]
 }

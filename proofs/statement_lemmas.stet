@@ -55,9 +55,7 @@ proof fn a_part_follows(
   prove every at in 0..to - from {
     lines[from + at].follows(position_after(lines[from..to], at, before), changes_in(changes, span))
   } by {
-    prove position_after(lines[from..to], at, before) == position_after(lines, from + at, opening)
     has_each_of_its_days(span, epoch_day(span.start) + at)
-    prove lines[from + at].date == date_of_epoch_day(epoch_day(span.start) + at)
     a_part_keeps_its_changes(changes, span, lines[from + at].date)
   }
 }

@@ -37,8 +37,6 @@ fn changes_by_day(changes: [Change], period: Period) -> List<List<Listed>> fails
   first = period.start.day_number()
   var by_day = List.filled(period.end.day_number() - first, List<Listed>())
   for index, change in changes {
-    invariant by_day.size == epoch_day(period.end) - first
-    invariant every listed in by_day { listed.size <= index }
     invariant changes[..index].all(earlier => period.has(earlier.date))
     invariant every at, listed in by_day {
       are_listed_on(listed, changes[..index], date_of_epoch_day(first + at))
