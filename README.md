@@ -3,7 +3,8 @@
 A Stet package that accrues securities-lending fees and cash-collateral rebates exactly, day by day.
 You give it a loan, a period and the remainder carried from last period. It returns the period's
 total, each day's amount in minor units, and the fraction of a unit to carry forward. It works in
-128-bit fixed point, and never uses floating point.
+128-bit fixed point, and never uses floating point. It also gives the whole statement of a loan
+that's marked, re-rated and returned.
 
 ## Using it
 In your project, run `stet add PATH_TO_THIS_FOLDER desk/accrual`.
@@ -47,14 +48,90 @@ demo/main.stet also has a rebate, and a price that changes midway.
 | `Carry` | An exact fraction of a minor unit. Text and JSON have it as `35/96`, which `Carry.read` reads back. `Carry.of(35, 96)` makes one from numbers. |
 
 Each day's amount is what it earned plus what was carried in, rounded toward zero. When a loan's
-terms change, end the period there and pass its carry to the next. Keep one carry for a loan's fee
-and another for its rebate.
+terms change, end the period there and pass its carry to the next, with one carry for its fee and
+another for its rebate. A statement does that for you.
 
 A call fails with `:ends_before_start`, or with `:too_large` if the product of quantity, price, rate
 and time doesn't fit in 128 bits. That's when a period earns over about 2.1 × 10^18 minor units.
 
 To check numbers from outside, use `Quantity.of(n)`, `Price.of(try MinorUnits.read(text))` and
 `BasisPoints.read(text)`. They give none for a number that's out of range or has too many places.
+
+## A loan's statement
+```stet
+import json
+import time { Date }
+import desk/accrual { Change, Period, Position, Terms }
+
+fn january(day: time.Day) -> Date { Date { year: 2027, month: 1, day: 1 }.with_day(day) }
+
+fn main() {
+  // The cash for each share is 102% of its price, rounded up to a whole dollar.
+  opening = Position.new(Terms {
+    quantity: 25_000,
+    price: 18_725,
+    fee_rate: 37.5,
+    rebate_rate: 425,
+    day_count: :actual_360,
+    margin: 102,
+    step: 100,
+  })
+
+  changes = [
+    Change { date: january(11), action: :return_shares(10_000) },
+    Change { date: january(8), action: :set_price(19_010) },
+    Change { date: january(12), action: :set_rebate_rate(-50) },
+    Change { date: january(11), action: :set_fee_rate(150) },
+  ]
+
+  period = Period { start: january(7), end: january(13) }
+  week = accrual.statement(opening, changes, period, date => date.weekday() <= 5)
+  for line in week.lines {
+    accrued = (line.fee.amount, line.rebate.amount)
+    posted = (line.fee.posted, line.rebate.posted)
+    Console.print("{line.date} {line.terms.quantity} out, accrued {accrued}, posted {posted}")
+  }
+
+  Console.print("fee {week.fee_total}, rebate {week.rebate_total}, net {week.net}")
+
+  // Save this, and open the next period with json.decode<Position>(saved).
+  Console.print(json.encode(week.closing))
+}
+```
+```
+2027-01-07 25000 out, accrued (4876, 56371), posted (4876, 56371)
+2027-01-08 25000 out, accrued (4950, 57257), posted (4950, 57257)
+2027-01-09 25000 out, accrued (4951, 57257), posted (0, 0)
+2027-01-10 25000 out, accrued (4950, 57257), posted (0, 0)
+2027-01-11 15000 out, accrued (11882, 34354), posted (21783, 148868)
+2027-01-12 15000 out, accrued (11881, -4041), posted (11881, -4041)
+fee 43490, rebate 258455, net -214965
+{"terms":{"quantity":15000,"price":19010.000000,…},"fee":{"carry":"35/96","waiting":0},"rebate":{…}}
+```
+
+`statement(opening, changes, period, calendar)` accrues both legs on every day, open or closed. A
+closed day's amounts wait, and a business day posts its own with all that's waiting. The calendar
+says which days are business days. It may read from a port, and its failures reach you.
+
+| Name | What it is |
+|-|-|
+| `Terms` | The fee accrues on the `price`, and the rebate on the cash for each share. That's the price times the `margin`, a percentage to two places, rounded up to a multiple of the `step`, a price above 0. |
+| `Position` | The `terms`, and for the `fee` and the `rebate`, a `carry` and an amount that's `waiting`. Its JSON is exact, and every field is required. Another language's reader may round numbers of over 15 digits. |
+| `Change` | A `date`, and an `action`: `:set_price`, `:set_fee_rate`, `:set_rebate_rate`, `:lend_shares` or `:return_shares`. It counts from the start of its date. List them in any order. Those of one date apply in the order listed. |
+| `Statement` | The `lines`, the `fee_total` and `rebate_total` that were accrued, the `net` (fee less rebate), and the `closing` position. |
+| `Line` | A day's `date`, `is_business_day`, `terms` and `cash_per_share`. Its `fee` and `rebate` each have the `amount`, the `carry` out, what's `posted` and what's still `waiting`. |
+
+A refusal is a `StatementRefusal`. An `index` is a change's place in your list, from 0.
+
+| Refusal | Why |
+|-|-|
+| `:ends_before_start` | The period ends before it starts. |
+| `:outside_period(index)` | The change is dated before the period's start, or on or after its end. |
+| `:returns_too_many(index)` | The change returns more shares than are out at that moment. |
+| `:too_large` | One leg's daily products, added up without their signs, don't fit in 128 bits. Or a day's cash per share is more than a price can hold, or a quantity, a posting or a waiting amount doesn't fit in an Int. |
+
+Check a margin from outside with `Margin.of(try Percent.read(text))`, and a step with
+`Step.of(try MinorUnits.read(text))`.
 
 ## What's proved
 For both `accrue` and `accrue_on`, with any carry:
@@ -68,11 +145,30 @@ For both `accrue` and `accrue_on`, with any carry:
 - A day that the calendar leaves out books 0, and no amount has the opposite sign to the rate.
 - `accrue` gives the same answer as `accrue_on` with a calendar that leaves no day out.
 
+For a statement:
+- For each leg, what was waiting plus the total accrued equals what's posted plus what's left
+  waiting. Nothing is posted on a closed day, or waits past a business day.
+- Each day's fee and rebate, and their carries, are what `accrue` gives for that day's terms and
+  carry, whatever days the calendar closes. They add up to the totals, and the net is fee less
+  rebate.
+- If a statement is given, then so are its two parts, each with its own changes and the position
+  passed on. They give the same lines and closing position.
+- Each day has one line, with the calendar's answer. Its terms are the day before's, after that
+  date's changes in the order listed. The closing position is the last line's, or else the opening
+  one, and its quantity is the opening one plus all that was lent, less all that was returned.
+- The cash per share is the smallest multiple of the step that covers the price times the margin.
+- It's given exactly when the calendar answers for each day and none of the refusals applies. A
+  change that a refusal names is at fault for that reason, and `:ends_before_start` is never wrong.
+- Every position is restored exactly from its JSON.
+
 For a calendar that reads from a port, whatever it answers, test/importer.sh proves from an
 importing project that:
 - The daily amounts add up to the period total, and every carry is less than one minor unit.
 - Each day has one booking, whose amount and carry follow exactly from its date, its `is_accruing`
   and what was carried in. The period's carry is the last day's.
+- A statement's daily amounts add up to its totals, and what was waiting plus what's accrued equals
+  what's posted plus what's left waiting. Each line follows exactly from the position before it, its
+  date's changes and its `is_business_day`, and the closing position is the last line's.
 
 For `accrue`, against the textbook formula of each of the four day counts:
 - A new loan's total is the formula's, rounded toward zero.
@@ -90,9 +186,10 @@ For a carry:
 The package's own code never panics, and always finishes if your calendar does.
 
 ### Where the proofs stop
-- The first list is for a calendar that's a plain function of the date. The rules on splitting,
-  left-out days and signs are for one that can't fail. The others also cover one that fails with a
-  type of its own, but not with this package's `Refusal`, which would look like a refusal.
+- The first two lists are for a calendar that's a plain function of the date. The rules on
+  splitting, left-out days, signs and a statement's match with `accrue` are for one that can't fail.
+  The others also cover one that fails with a type of its own, but not with the call's own `Refusal`
+  or `StatementRefusal`, which would look like a refusal.
 - They assume the claims of Stet's standard library, such as those on dates, u128 and JSON.
 - The textbook formulas are in proved.stet.
 
@@ -105,5 +202,10 @@ The package's own code never panics, and always finishes if your calendar does.
 - Reading prices, rates and carries from CSV, and prices and rates from text.
 - A loan whose terms change over several periods, with its carry saved between them. This is
   compared with a plain version that has integers of any size.
+- That a statement which has to be refused for another reason isn't refused as `:too_large`. Random
+  statements and their refusals are compared with a plain version that has integers of any size.
+- That a new position has nothing carried or waiting, and that JSON with a field that's missing or
+  out of range is rejected.
 
-A script also accrues the longest period, of 3.65 million days, in a built program.
+Scripts also run the longest period, of 3.65 million days, in a built program. A statement with a
+mark on each day takes about 10 ms for a century, and about a second and 1 GB for that period.
