@@ -1,10 +1,10 @@
 # Notes
 
 ## Open questions
-- **Does a limit apply between two changes of the same day?** For the quantity it does, since
-  changes apply one by one: lending past 64 bits is refused, even if the next change returns the
-  shares. For the cash per share it doesn't, since the ticket limits "a day's": a price that's
-  replaced on the same day is never turned into cash.
+- **What's the month to date of a position that was saved before there was one?** Such a position
+  doesn't say what its month has accrued, and counting from 0 would pass part of a month off as its
+  bill. So it opens, and accrues and posts as ever, but its month to date is none until the next
+  1st. A caller who knows the figure can put it in the position.
 
 ## Rules that must always hold
 1. The daily amounts add up to the period total.
@@ -34,8 +34,12 @@ For a statement:
 13. A change counts from the start of its date, and those of one date apply in the order listed. One
     that's outside the period, or returns more than is out at that moment, is refused.
 14. It's too large only if one leg's daily products, added up without their signs, don't fit in 128
-    bits, a day's cash per share is more than a price can hold, or a quantity, a posting or a
-    waiting amount won't fit in 64 bits, signed.
+    bits, a day's cash per share is more than a price can hold, or a quantity, a posting, a
+    waiting amount or a month to date won't fit in 64 bits, signed.
+15. On the 1st of a month, each leg's month to date is that day's amount. On any other day, it's the
+    day before's figure plus that day's amount. A new loan's starts from 0, and a position passes it
+    on to the next period.
+16. A month to date never changes an amount, a carry, a posting or a total.
 
 ## Other rules
 - Under 30/360, the 30th of a 31-day month books nothing, and February's last day books the rest
@@ -47,3 +51,7 @@ For a statement:
 - A period's end is left out, so the last day that can accrue is 9999-12-30.
 - Lending or returning 0 shares is allowed, and changes nothing.
 - A day's cash per share has to fit even if no shares are out, since its line shows it.
+- The quantity has to fit after each change, even if the next one returns the shares. The cash per
+  share has to fit only at the day's last price.
+- A position has no date, so its month to date is taken to be that of the day before the period. If
+  days are skipped between two statements, a 1st among them doesn't restart it.
