@@ -13,16 +13,19 @@ pub data Terms {
   step: Step,
 }
 
-// What the fee or the rebate has earned but not posted: a fraction, and whole minor units.
-pub data Leg { carry: Carry, waiting: Int }
+// Where the fee or the rebate stands. What it has earned but not posted is a fraction, `carry`, and
+// whole minor units, `waiting`. Its month to date is the last day's, or none if that isn't known,
+// as in a position that was saved before there was such a figure.
+pub data Leg { carry: Carry, waiting: Int, month_to_date: Int? = none }
 
-// No field has a default, so JSON that has lost one is rejected, and isn't read as zero.
+// A field that JSON has lost is never read as zero. A month to date is then none, and any other is
+// required.
 pub data Position { terms: Terms, fee: Leg, rebate: Leg }
 
 pub Position is Json { is_saved = true }
 
-// The position of a new loan, which has nothing carried or waiting.
+// The position of a new loan, which has nothing carried, waiting or accrued.
 pub fn Position.new(terms: Terms) -> Position {
-  leg = Leg { carry: Carry.zero(), waiting: 0 }
+  leg = Leg { carry: Carry.zero(), waiting: 0, month_to_date: 0 }
   Position { terms, fee: leg, rebate: leg }
 }

@@ -2,8 +2,9 @@
 part of accrual
 
 // One leg's day, in minor units: what it accrued and carried out, what it posted, and what's still
-// waiting afterward.
-pub data Entry { amount: Int, carry: Carry, posted: Int, waiting: Int }
+// waiting afterward. `month_to_date` adds up the amounts of this calendar month, through this day.
+// If the opening position doesn't know it, it's none until the next 1st.
+pub data Entry { amount: Int, carry: Carry, posted: Int, waiting: Int, month_to_date: Int? }
 
 // One day, with the terms that were in force.
 pub data Line {
@@ -230,9 +231,17 @@ fn Ledger.book(edit self, loan: Loan, date: Date, is_business_day: Bool) -> Entr
   settled = earnings.settle(@leg.carry)
   unposted = @leg.waiting.checked_add(settled.amount) else fail :too_large
   (posted, waiting) = if is_business_day { (unposted, 0) } else { (0, unposted) }
+  month_to_date = @leg.month_to_date_on(date, settled.amount)
 
-  @leg = Leg { carry: settled.carry, waiting }
+  @leg = Leg { carry: settled.carry, waiting, month_to_date }
   @total += settled.amount
   @products = products
-  Entry { amount: settled.amount, carry: settled.carry, posted, waiting }
+  Entry { amount: settled.amount, carry: settled.carry, posted, waiting, month_to_date }
+}
+
+// Returns the month to date of the leg's next day, which has this date and amount.
+fn Leg.month_to_date_on(self, date: Date, amount: Int) -> Int? fails StatementRefusal {
+  if date.day == 1 { return amount }
+  before = try @month_to_date
+  before.checked_add(amount) else fail :too_large
 }

@@ -1,7 +1,9 @@
 // Statements of loans that are marked, re-rated, lent and returned.
 import accrual { Action, Change, Period, Position, Statement, Terms, statement }
 import json
-import ./helpers { amounts, between, date, is_business_day, leg, loan_a, postings, totals }
+import ./helpers {
+  amounts, between, date, is_business_day, leg, loan_a, months_to_date, postings, totals,
+}
 
 fn on(day: Str, action: Action) -> Change { Change { date: date(day), action } }
 
@@ -40,8 +42,17 @@ test "each change counts from its date, wherever it's listed" {
   ]
   expect postings(days)
     == [(4876, 56_371), (4950, 57_257), (0, 0), (0, 0), (21_783, 148_868), (11_881, -4041)]
+  expect months_to_date(days) == [
+    (4876, 56_371),
+    (9826, 113_628),
+    (14_777, 170_885),
+    (19_727, 228_142),
+    (31_609, 262_496),
+    (43_490, 258_455),
+  ]
   expect totals(days) == (43_490, 258_455) and days.net == -214_965
-  expect days.closing == Position { terms: last, fee: leg("35/96", 0), rebate: leg("-5/36", 0) }
+  expect days.closing
+    == Position { terms: last, fee: leg("35/96", 0, 43_490), rebate: leg("-5/36", 0, 258_455) }
 }
 
 test "a statement can be split on a weekend, with its position saved in between" {
@@ -49,7 +60,8 @@ test "a statement can be split on a weekend, with its position saved in between"
   early_changes = week_of_changes.filter(change => change.date < sunday)
   early = statement_of(loan_a, early_changes, Period { ..week, end: sunday })
   expect totals(early) == (14_777, 170_885)
-  expect early.closing.fee == leg("11/32", 4951) and early.closing.rebate == leg("5/12", 57_257)
+  expect early.closing.fee == leg("11/32", 4951, 14_777)
+  expect early.closing.rebate == leg("5/12", 57_257, 170_885)
 
   restored = json.decode<Position>(json.encode(early.closing))
   late_changes = week_of_changes.filter(change => change.date >= sunday)
@@ -91,13 +103,14 @@ test "a loan that's wholly returned earns nothing, keeps its carries, and may be
   expect postings(days) == [(4876, 56_371), (0, 0), (0, 0), (4876, 56_372)]
   expect days.closing == Position {
     terms: Terms { ..loan_a, quantity: 0 },
-    fee: leg("29/48", 0),
-    rebate: leg("1/18", 0),
+    fee: leg("29/48", 0, 9752),
+    rebate: leg("1/18", 0, 112_743),
   }
 
   again = on("2027-01-12", :lend_shares(25_000))
   tuesday = statement(days.closing, [again], between("2027-01-12", "2027-01-13"), is_business_day)
-  expect tuesday.closing == Position { terms: loan_a, fee: leg("29/32", 0), rebate: leg("7/12", 0) }
+  expect tuesday.closing
+    == Position { terms: loan_a, fee: leg("29/32", 0, 14_628), rebate: leg("7/12", 0, 169_114) }
 }
 
 test "products of opposite signs add up toward the 128 bits, and don't cancel" {

@@ -14,7 +14,9 @@ pub const loan_a = Terms {
 
 pub fn carry(text: Str) -> Carry { Carry.read(text) else panic("{text} isn't a carry") }
 
-pub fn leg(carried: Str, waiting: Int) -> Leg { Leg { carry: carry(carried), waiting } }
+pub fn leg(carried: Str, waiting: Int, month_to_date: Int = 0) -> Leg {
+  Leg { carry: carry(carried), waiting, month_to_date }
+}
 
 pub fn date(text: Str) -> Date { Date.parse(text) else panic("{text} isn't a date") }
 
@@ -22,7 +24,7 @@ pub fn between(start: Str, end: Str) -> Period { Period { start: date(start), en
 
 pub fn is_business_day(day: Date) -> Bool { day.weekday() <= 5 and day != date("2027-01-01") }
 
-// These three give pairs of a fee and a rebate.
+// These four give pairs of a fee and a rebate.
 pub fn totals(statement: Statement) -> (Int, Int) { (statement.fee_total, statement.rebate_total) }
 
 pub fn amounts(statement: Statement) -> List<(Int, Int)> {
@@ -31,4 +33,8 @@ pub fn amounts(statement: Statement) -> List<(Int, Int)> {
 
 pub fn postings(statement: Statement) -> List<(Int, Int)> {
   statement.lines.map(line => (line.fee.posted, line.rebate.posted))
+}
+
+pub fn months_to_date(statement: Statement) -> List<(Int?, Int?)> {
+  statement.lines.map(line => (line.fee.month_to_date, line.rebate.month_to_date))
 }

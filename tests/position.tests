@@ -2,24 +2,42 @@ import accrual { BasisPoints, Leg, Position, Price, Terms }
 import json
 import ./helpers { carry, loan_a }
 
-test "a new loan has nothing carried or waiting" {
-  nothing_yet = Leg { carry: carry("0"), waiting: 0 }
+test "a new loan has nothing carried, waiting or accrued" {
+  nothing_yet = Leg { carry: carry("0"), waiting: 0, month_to_date: 0 }
   expect Position.new(loan_a) == Position { terms: loan_a, fee: nothing_yet, rebate: nothing_yet }
 }
 
-const saved = `{"terms":{"quantity":25000,"price":18725.000000,"fee_rate":37.5000,`
+const saved_terms = `{"terms":{"quantity":25000,"price":18725.000000,"fee_rate":37.5000,`
   + `"rebate_rate":425.0000,"day_count":"actual_360","margin":102.00,"step":100.000000},`
+
+const saved = saved_terms
+  + `"fee":{"carry":"11/32","waiting":4951,"month_to_date":14777},`
+  + `"rebate":{"carry":"-5/12","waiting":-57257,"month_to_date":0}}`
+
+const saved_before_month_to_date = saved_terms
   + `"fee":{"carry":"11/32","waiting":4951},"rebate":{"carry":"-5/12","waiting":-57257}}`
 
 test "a position is saved as JSON, and restored" {
+  position = Position {
+    terms: loan_a,
+    fee: Leg { carry: carry("11/32"), waiting: 4951, month_to_date: 14_777 },
+    rebate: Leg { carry: carry("-5/12"), waiting: -57_257, month_to_date: 0 },
+  }
+
+  expect json.encode(position) == saved
+  expect json.decode<Position>(saved) == position
+}
+
+test "a position that was saved without a month to date opens, and doesn't make one up" {
   position = Position {
     terms: loan_a,
     fee: Leg { carry: carry("11/32"), waiting: 4951 },
     rebate: Leg { carry: carry("-5/12"), waiting: -57_257 },
   }
 
-  expect json.encode(position) == saved
-  expect json.decode<Position>(saved) == position
+  expect position.fee.month_to_date is none and position.rebate.month_to_date is none
+  expect json.encode(position) == saved_before_month_to_date
+  expect json.decode<Position>(saved_before_month_to_date) == position
 }
 
 test "numbers that a float would round are restored exactly" {
@@ -30,8 +48,12 @@ test "numbers that a float would round are restored exactly" {
       price: Price.units(Int.max_value()),
       fee_rate: BasisPoints.units(Int.min_value()),
     },
-    fee: Leg { carry: carry("1/{accrual.parts_per_unit}"), waiting: Int.max_value() },
-    rebate: Leg { carry: carry("0"), waiting: Int.min_value() },
+    fee: Leg {
+      carry: carry("1/{accrual.parts_per_unit}"),
+      waiting: Int.max_value(),
+      month_to_date: Int.min_value(),
+    },
+    rebate: Leg { carry: carry("0"), waiting: Int.min_value(), month_to_date: Int.max_value() },
   }
 
   expect json.decode<Position>(json.encode(position)) == position
@@ -43,6 +65,8 @@ test "JSON with a field that's missing, out of range or too fine is rejected" {
     (`,"waiting":4951`, ""),
     ("11/32", "33/32"),
     ("4951", "4951.5"),
+    ("14777", "14777.5"),
+    ("14777", "9223372036854775808"),
     ("25000", "-1"),
     ("18725.000000", "-1"),
     ("102.00", "-0.01"),

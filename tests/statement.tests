@@ -12,7 +12,8 @@ test "closed days accrue, and the next business day posts them" {
   expect totals(january) == (151_165, 0) and january.net == 151_165
   expect postings(january)[..4] == [(0, 0), (0, 0), (0, 0), (19_505, 0)]
   expect january.lines.sum(line => line.fee.posted) == 141_412
-  expect january.closing == Position { terms, fee: leg("35/96", 9753), rebate: leg("0", 0) }
+  expect january.closing
+    == Position { terms, fee: leg("35/96", 9753, 151_165), rebate: leg("0", 0) }
 }
 
 test "under 30/360, the weekend after an open 30th still earns" {

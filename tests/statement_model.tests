@@ -39,9 +39,27 @@ fn plain_terms(take terms: Terms, changes: [Change], date: Date) -> Terms {
   Terms { ..terms, quantity: in_64_bits(quantity) }
 }
 
-data PlainLeg { leg: Leg, products: Integer = Integer.from_int(0) }
+// `accrued` has each day's amount, after the opening month to date, if any, on the day before them.
+data PlainLeg { leg: Leg, accrued: List<(Date, Int?)>, products: Integer = Integer.from_int(0) }
 
-fn PlainLeg.book(edit self, product: Integer, is_business_day: Bool) -> Entry {
+fn PlainLeg.new(leg: Leg, start: Date) -> PlainLeg {
+  eve = start.plus_days(-1) else panic("that's a date")
+  PlainLeg { leg, accrued: [(eve, leg.month_to_date)] }
+}
+
+// Adds up all that has accrued in this date's calendar month.
+fn PlainLeg.month_to_date(self, date: Date) -> Int? {
+  var sum = Integer.from_int(0)
+  for (day, amount) in @accrued {
+    if (day.year, day.month) == (date.year, date.month) {
+      sum = sum.add(Integer.from_int(try amount))
+    }
+  }
+
+  in_64_bits(sum)
+}
+
+fn PlainLeg.book(edit self, date: Date, product: Integer, is_business_day: Bool) -> Entry {
   @products = @products.add(product.abs())
   if is_too_large(@products) { fail StatementRefusal.too_large }
 
@@ -51,8 +69,10 @@ fn PlainLeg.book(edit self, product: Integer, is_business_day: Bool) -> Entry {
   carry = Carry.read("{due.sub(one_unit().mul_int(amount))}/{one_unit()}") else panic("it's exact")
   unposted = in_64_bits(Integer.from_int(@leg.waiting).add(Integer.from_int(amount)))
   posted = if is_business_day { unposted } else { 0 }
-  @leg = Leg { carry, waiting: unposted - posted }
-  Entry { amount, carry, posted, waiting: @leg.waiting }
+  @accrued.push((date, amount))
+  month_to_date = @month_to_date(date)
+  @leg = Leg { carry, waiting: unposted - posted, month_to_date }
+  Entry { amount, carry, posted, waiting: @leg.waiting, month_to_date }
 }
 
 // Where several refusals apply, this gives the first that it meets, as the package does.
@@ -63,18 +83,23 @@ fn Case.plain_statement(self) -> (List<Line>, Position) {
   }
 
   var lines = List<Line>(), terms = @opening.terms
-  var fees = PlainLeg { leg: @opening.fee }, rebates = PlainLeg { leg: @opening.rebate }
+  var fees = PlainLeg.new(@opening.fee, @period.start)
+  var rebates = PlainLeg.new(@opening.rebate, @period.start)
   for date in dates {
     terms = plain_terms(terms, @changes, date)
     cash = plain_cash(terms)
     is_business_day = not @holidays.has(date)
     holding = Integer.from_int(terms.quantity).mul_int(year_numerator(terms.day_count, date))
     fee = fees.book(
+      date,
       holding.mul_int(terms.price.units).mul_int(terms.fee_rate.units),
       is_business_day,
     )
-    rebate =
-      rebates.book(holding.mul_int(cash.units).mul_int(terms.rebate_rate.units), is_business_day)
+    rebate = rebates.book(
+      date,
+      holding.mul_int(cash.units).mul_int(terms.rebate_rate.units),
+      is_business_day,
+    )
     lines.push(Line { date, is_business_day, terms, cash_per_share: cash, fee, rebate })
   }
 
@@ -94,7 +119,17 @@ fn Dice.signed(edit self) -> Int {
 fn Dice.leg(edit self) -> Leg {
   carry = Carry.of(@rng.between(-359, 359), 360) else panic("that's exact")
   is_nearly_full = @rng.below(10) == 0
-  Leg { carry, waiting: if is_nearly_full { Int.max_value() - @size() } else { @signed() } }
+  waiting = if is_nearly_full { Int.max_value() - @size() } else { @signed() }
+  Leg { carry, waiting, month_to_date: @month_to_date() }
+}
+
+fn Dice.month_to_date(edit self) -> Int? {
+  match @rng.below(10) {
+    0 => none
+    1 => Int.max_value() - @size()
+    2 => Int.min_value() + @size()
+    else => @signed()
+  }
 }
 
 fn Dice.action(edit self) -> Action {
