@@ -13,10 +13,10 @@ const terms = Terms {
   step: 100,
 }
 
-// The totals and carries were worked out separately, with exact fractions.
-table Span   | days: Size | expected: Str {
-  century    | 36_525     | "175929570 5/16, 2039080642 13/36"
-  every_date | 3_652_424  | "17595806165 5/8, 203941221319 4/9"
+// The totals, carries and last months to date were worked out separately, with exact fractions.
+table Span   | days: Size | expected: Str                       | to_date: (Int, Int) {
+  century    | 36_525     | "175929570 5/16, 2039080642 13/36"  | (149_422, 1_729_219)
+  every_date | 3_652_424  | "17595806165 5/8, 203941221319 4/9" | (143_816, 1_664_583)
 }
 
 fn main() -> u8 {
@@ -37,6 +37,8 @@ fn main() -> u8 {
     found = "{drawn.fee_total} {closing.fee.carry}, {drawn.rebate_total} {closing.rebate.carry}"
     Log.line("{span} gave {found} in {drawn.lines.size} lines, and took {took}")
     if found != span.expected or drawn.lines.size != span.days { return 1 }
+    if closing.fee.month_to_date != span.to_date.0 { return 1 }
+    if closing.rebate.month_to_date != span.to_date.1 { return 1 }
   }
 
   0

@@ -1,7 +1,9 @@
 // What each leg has accrued in a line's calendar month.
-import accrual { Change, Period, Position, Statement, Terms, statement }
+import accrual { Change, DayCount, Leg, Period, Position, Statement, Terms, statement }
 import json
-import ./helpers { between, date, is_business_day, loan_a, months_to_date, postings, totals }
+import ./helpers {
+  amounts, between, date, is_business_day, loan_a, months_to_date, postings, totals,
+}
 
 fn statement_of(opening: Position, period: Period) -> Statement {
   statement(opening, [], period, is_business_day)
@@ -59,4 +61,64 @@ test "the bills of thirteen months add up to the totals" {
   expect fees.size == 13 and rebates.size == 13
   expect (fees.sum(), rebates.sum()) == (1_931_015, 22_323_125)
   expect totals(days) == (1_931_015, 22_323_125)
+}
+
+fn having_accrued(terms: Terms, fee: Int?, rebate: Int?) -> Position {
+  new = Position.new(terms)
+  Position {
+    terms,
+    fee: Leg { ..new.fee, month_to_date: fee },
+    rebate: Leg { ..new.rebate, month_to_date: rebate },
+  }
+}
+
+test "negative amounts take it below zero" {
+  opening = having_accrued(Terms { ..loan_a, fee_rate: -37.5, rebate_rate: -425 }, 5000, 0)
+  expect months_to_date(statement_of(opening, between("2027-01-07", "2027-01-09")))
+    == [(124, -56_371), (-4752, -112_743)]
+}
+
+test "it may fill 64 bits, and no more" {
+  terms = Terms { ..loan_a, rebate_rate: -425 }
+  (fee, rebate) = (Int.max_value() - 4876, Int.min_value() + 56_371)
+  day = each(between("2027-01-09", "2027-01-10"), between("2027-01-11", "2027-01-12"))
+  expect months_to_date(statement_of(having_accrued(terms, fee, rebate), day))
+    == [(Int.max_value(), Int.min_value())]
+  expect statement_of(having_accrued(terms, fee + 1, rebate), day) fails :too_large
+  expect statement_of(having_accrued(terms, fee, rebate - 1), day) fails :too_large
+}
+
+test "last month's figure, however large, doesn't count on the 1st" {
+  terms = Terms { ..loan_a, rebate_rate: -425, day_count: each(DayCount.all) }
+  first = each(between("2027-01-01", "2027-01-02"), between("2027-02-01", "2027-02-02"))
+  day = statement_of(having_accrued(terms, Int.max_value(), Int.min_value()), first)
+  expect months_to_date(day) == [(day.fee_total, day.rebate_total)]
+}
+
+test "a position that was saved without one shows none until the 1st, and books the same" {
+  // The release before the month to date wrote this, for loan A from 2027-01-01 to 2027-01-30.
+  saved = json.decode<Position>(
+    `{"terms":{"quantity":25000,"price":18725.000000,"fee_rate":37.5000,`
+      + `"rebate_rate":425.0000,"day_count":"actual_360","margin":102.00,"step":100.000000},`
+      + `"fee":{"carry":"73/96","waiting":0},"rebate":{"carry":"11/36","waiting":0}}`
+  )
+
+  known = statement_of(Position.new(loan_a), between("2027-01-01", "2027-01-30")).closing
+  period = between("2027-01-30", "2027-02-03")
+  (without, whole) = (statement_of(saved, period), statement_of(known, period))
+  expect months_to_date(without) == [(none, none), (none, none), (4876, 56_371), (9752, 112_743)]
+  expect amounts(without) == amounts(whole) and postings(without) == postings(whole)
+  expect totals(without) == totals(whole) and without.closing == whole.closing
+}
+
+test "a statement can be split on any day around a month's end, with its position saved" {
+  opening = having_accrued(loan_a, each<Int?>(none, 100), -200)
+  period = between("2028-02-27", "2028-03-03")
+  middle = each(period.start.through(period.end))
+  early = statement_of(opening, Period { ..period, end: middle })
+  restored = json.decode<Position>(json.encode(early.closing))
+  late = statement_of(restored, Period { ..period, start: middle })
+
+  whole = statement_of(opening, period)
+  expect early.lines + late.lines == whole.lines and late.closing == whole.closing
 }
