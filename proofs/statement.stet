@@ -93,12 +93,14 @@ spec fn StatementRefusal.applies_on(self, date: Date, quantity: Int, changes: [C
       and changes[index].date == date)
 }
 
+spec fn fits_64_bits(n: Int) -> Bool { Int.min_value() <= n <= Int.max_value() }
+
 spec fn Ledger.has_room_for(self, product: Int) -> Bool {
   fits_128_bits(@products.value() + product.abs())
 }
 
 spec fn Ledger.has_taken(self, entry: Entry, product: Int, before: Ledger) -> Bool {
-  @leg == Leg { carry: entry.carry, waiting: entry.waiting }
+  @leg == entry.leg()
     and @total == before.total + entry.amount
     and entry.posted + entry.waiting == before.leg.waiting + entry.amount
     and @products.value() == before.products.value() + product.abs()

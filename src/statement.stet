@@ -217,13 +217,16 @@ fn Ledger.new(leg: Leg) -> Ledger { Ledger { leg, total: 0, products: u128.zero 
 fn Ledger.book(edit self, loan: Loan, date: Date, is_business_day: Bool) -> Entry
     fails StatementRefusal {
   spec product = loan.parts_per_tick() * day_ticks(loan.day_count, date)
-  spec due = (old @leg).waiting + ((old @leg).carry.parts + product) / parts_per_unit
-  spec fits = (old self).has_room_for(product) and Int.min_value() <= due <= Int.max_value()
+  spec amount = ((old @leg).carry.parts + product) / parts_per_unit
+  spec fits = (old self).has_room_for(product)
+    and fits_64_bits((old @leg).waiting + amount)
+    and (if month_to_date_after(old @leg, date, amount) is some(sum) { fits_64_bits(sum) })
 
   claim succeeds == fits
   claim if fails refusal { refusal is :too_large }
   claim if succeeds {
-    result.follows(old @leg, product, is_business_day) and @has_taken(result, product, old self)
+    result.follows(old @leg, date, product, is_business_day)
+      and @has_taken(result, product, old self)
   }
 
   earnings = loan.earnings(ticks_on(loan.day_count, date)) catch _ { fail :too_large }

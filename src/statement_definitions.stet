@@ -60,11 +60,23 @@ pub spec fn Line.rebate_product(self) -> Int {
     * day_ticks(@terms.day_count, @date)
 }
 
-pub spec fn Entry.follows(self, before: Leg, product: Int, is_business_day: Bool) -> Bool {
+// The month to date on the day after `before`, which has this date and amount.
+pub spec fn month_to_date_after(before: Leg, date: Date, amount: Int) -> Int? {
+  if date.day == 1 { amount } else { (try before.month_to_date) + amount }
+}
+
+pub spec fn Entry.follows(
+  self,
+  before: Leg,
+  date: Date,
+  product: Int,
+  is_business_day: Bool,
+) -> Bool {
   due = before.carry.parts + product
   @amount == due / parts_per_unit
     and @carry.parts == due % parts_per_unit
     and @posted + @waiting == before.waiting + @amount
+    and @month_to_date == month_to_date_after(before, date, @amount)
     and if is_business_day { @waiting == 0 } else { @posted == 0 }
 }
 
@@ -73,18 +85,19 @@ pub spec fn Line.follows(self, before: Position, changes: [Change]) -> Bool {
   opaque
   terms_after(before.terms, changes_on(changes, @date)) == @terms
     and @cash_per_share.units == cash_units(@terms.price, @terms.margin, @terms.step)
-    and @fee.follows(before.fee, @fee_product(), @is_business_day)
-    and @rebate.follows(before.rebate, @rebate_product(), @is_business_day)
+    and @fee.follows(before.fee, @date, @fee_product(), @is_business_day)
+    and @rebate.follows(before.rebate, @date, @rebate_product(), @is_business_day)
 }
 
 // The position after the first `days` of these lines.
 pub spec fn position_after(lines: [Line], days: Int, opening: Position) -> Position {
   line = lines.get(days - 1) else return opening
-  Position {
-    terms: line.terms,
-    fee: Leg { carry: line.fee.carry, waiting: line.fee.waiting },
-    rebate: Leg { carry: line.rebate.carry, waiting: line.rebate.waiting },
-  }
+  Position { terms: line.terms, fee: line.fee.leg(), rebate: line.rebate.leg() }
+}
+
+// Where a leg stands after this day.
+pub spec fn Entry.leg(self) -> Leg {
+  Leg { carry: @carry, waiting: @waiting, month_to_date: @month_to_date }
 }
 
 // The lines are for one day after another from `start`, and each follows from the one before.
