@@ -6,9 +6,10 @@ part proofs/lemmas, proofs/statement_lemmas
 import json { Json }
 import time { Date, date_of_epoch_day, epoch_day }
 import ./accrual {
-  BasisPoints, Booking, Carry, Change, DayCount, Line, Loan, MinorUnits, Period, Position, accrue,
-  accrue_on, carry_after, is_booked_day_by_day, parts_per_unit, are_lines_for, changes_on,
-  is_drawn_day_by_day, parts_fit, shows_calendar, position_after, products_fit, statement,
+  BasisPoints, Booking, Carry, Change, DayCount, Entry, Leg, Line, Loan, MinorUnits, Period,
+  Position, accrue, accrue_on, carry_after, is_booked_day_by_day, parts_per_unit, are_lines_for,
+  changes_on, is_drawn_day_by_day, parts_fit, shows_calendar, position_after, products_fit,
+  statement,
 }
 import ./proofs/fractions { nothing_more_cancels }
 import ./src/day_count { day_ticks, thirty_360_position, ticks_per_year }
@@ -315,3 +316,49 @@ pub proof fn splitting_a_statement_changes_nothing(
 spec fn changes_in(changes: [Change], period: Period) -> [Change] {
   changes.filter(change => period.has(change.date))
 }
+
+// A month to date is the bill that the desk would add up by hand: no amount is missed, or billed in
+// another month. If the month began before the period, the opening position gives its earlier days.
+pub proof fn month_to_date_is_the_months_sum(
+  opening: Position,
+  changes: [Change],
+  period: Period,
+  calendar: readonly fn(Date) -> Bool,
+  side: Side,
+  at: Size,
+) {
+  require at < epoch_day(period.end) - epoch_day(period.start)
+
+  claim if statement(opening, changes, period, calendar) returns drawn {
+    line = drawn.lines[at]
+    side.entry(line).month_to_date
+      == side.bill(line.date, drawn.lines[..at + 1], opening, period.start)
+  }
+
+  if statement(opening, changes, period, calendar) returns drawn {
+    month_adds_up(drawn.lines, opening, changes, period, side, at)
+  }
+}
+
+pub type Side = fee | rebate
+
+spec fn Side.entry(self, line: Line) -> Entry {
+  if self is :fee { line.fee } else { line.rebate }
+}
+
+spec fn Side.leg(self, position: Position) -> Leg {
+  if self is :fee { position.fee } else { position.rebate }
+}
+
+// What has accrued in a date's calendar month, before `start` and in these lines from then on.
+spec fn Side.bill(self, date: Date, lines: [Line], opening: Position, start: Date) -> Int? {
+  began_earlier = is_same_month(start, date) and start.day > 1
+  earlier = if began_earlier { try @leg(opening).month_to_date } else { 0 }
+  earlier + @accrued_in_month(date, lines)
+}
+
+spec fn Side.accrued_in_month(self, date: Date, lines: [Line]) -> Int {
+  lines.sum(line => if is_same_month(line.date, date) { @entry(line).amount } else { 0 })
+}
+
+spec fn is_same_month(a: Date, b: Date) -> Bool { a.year == b.year and a.month == b.month }

@@ -83,3 +83,48 @@ proof fn lines_split(
   a_part_follows(lines, opening, changes, period.start, first)
   a_part_follows(lines, opening, changes, period.start, second)
 }
+
+// A new month begins on each 1st, and on no other day.
+proof fn month_of_next_day(date: Date, next: Date) {
+  require epoch_day(next) == epoch_day(date) + 1
+
+  claim is_same_month(date, next) == (next.day > 1)
+}
+
+proof fn nothing_before_the_first(lines: [Line], first: Date, side: Side) {
+  require first.day == 1, every line in lines { line.date < first }
+
+  claim side.accrued_in_month(first, lines) == 0
+}
+
+proof fn same_month_same_sum(lines: [Line], a: Date, b: Date, side: Side) {
+  require is_same_month(a, b)
+
+  claim side.accrued_in_month(a, lines) == side.accrued_in_month(b, lines)
+}
+
+proof fn month_adds_up(
+  lines: [Line],
+  opening: Position,
+  changes: [Change],
+  period: Period,
+  side: Side,
+  at: Int,
+) {
+  require 0 <= at < lines.size, are_lines_for(lines, opening, changes, period)
+  decreases at
+
+  line = lines[at]
+  claim side.entry(line).month_to_date
+    == side.bill(line.date, lines[..at + 1], opening, period.start)
+
+  time.epoch_day_round_trip(period.start)
+  prove line.follows(position_after(lines, at, opening), changes)
+  if line.date.day == 1 {
+    nothing_before_the_first(lines[..at], line.date, side)
+  } else if at > 0 {
+    month_of_next_day(lines[at - 1].date, line.date)
+    same_month_same_sum(lines[..at], lines[at - 1].date, line.date, side)
+    month_adds_up(lines, opening, changes, period, side, at - 1)
+  }
+}
