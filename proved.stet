@@ -308,6 +308,8 @@ pub proof fn splitting_a_statement_changes_nothing(
     early = statement(opening, changes_in(changes, first), first, calendar)
     prove early.lines == whole.lines[..days]
     prove early.closing == position_after(whole.lines, days, opening)
+
+    // The second part opens where the whole stood on that day, month to date and all.
     late = statement(early.closing, changes_in(changes, second), second, calendar)
     prove late.lines == whole.lines[days..]
   }

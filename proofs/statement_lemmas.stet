@@ -97,12 +97,6 @@ proof fn nothing_before_the_first(lines: [Line], first: Date, side: Side) {
   claim side.accrued_in_month(first, lines) == 0
 }
 
-proof fn same_month_same_sum(lines: [Line], a: Date, b: Date, side: Side) {
-  require is_same_month(a, b)
-
-  claim side.accrued_in_month(a, lines) == side.accrued_in_month(b, lines)
-}
-
 proof fn month_adds_up(
   lines: [Line],
   opening: Position,
@@ -124,7 +118,6 @@ proof fn month_adds_up(
     nothing_before_the_first(lines[..at], line.date, side)
   } else if at > 0 {
     month_of_next_day(lines[at - 1].date, line.date)
-    same_month_same_sum(lines[..at], lines[at - 1].date, line.date, side)
     month_adds_up(lines, opening, changes, period, side, at - 1)
   }
 }

@@ -37,6 +37,7 @@ fn changes_by_day(changes: [Change], period: Period) -> List<List<Listed>> fails
   first = period.start.day_number()
   var by_day = List.filled(period.end.day_number() - first, List<Listed>())
   for index, change in changes {
+    // Any change outside the period has already failed the call.
     invariant changes[..index].all(earlier => period.has(earlier.date))
     invariant every at, listed in by_day {
       are_listed_on(listed, changes[..index], date_of_epoch_day(first + at))
