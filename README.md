@@ -89,7 +89,10 @@ fn main() {
   for line in week.lines {
     accrued = (line.fee.amount, line.rebate.amount)
     posted = (line.fee.posted, line.rebate.posted)
-    Console.print("{line.date} {line.terms.quantity} out, accrued {accrued}, posted {posted}")
+    fees = line.fee.month_to_date else panic("a new loan's month to date is known")
+    rebates = line.rebate.month_to_date else panic("a new loan's month to date is known")
+    day = "{line.date} {line.terms.quantity} out"
+    Console.print("{day}, accrued {accrued}, posted {posted}, month to date {(fees, rebates)}")
   }
 
   Console.print("fee {week.fee_total}, rebate {week.rebate_total}, net {week.net}")
@@ -99,27 +102,37 @@ fn main() {
 }
 ```
 ```
-2027-01-07 25000 out, accrued (4876, 56371), posted (4876, 56371)
-2027-01-08 25000 out, accrued (4950, 57257), posted (4950, 57257)
-2027-01-09 25000 out, accrued (4951, 57257), posted (0, 0)
-2027-01-10 25000 out, accrued (4950, 57257), posted (0, 0)
-2027-01-11 15000 out, accrued (11882, 34354), posted (21783, 148868)
-2027-01-12 15000 out, accrued (11881, -4041), posted (11881, -4041)
+2027-01-07 25000 out, accrued (4876, 56371), posted (4876, 56371), month to date (4876, 56371)
+2027-01-08 25000 out, accrued (4950, 57257), posted (4950, 57257), month to date (9826, 113628)
+2027-01-09 25000 out, accrued (4951, 57257), posted (0, 0), month to date (14777, 170885)
+2027-01-10 25000 out, accrued (4950, 57257), posted (0, 0), month to date (19727, 228142)
+2027-01-11 15000 out, accrued (11882, 34354), posted (21783, 148868), month to date (31609, 262496)
+2027-01-12 15000 out, accrued (11881, -4041), posted (11881, -4041), month to date (43490, 258455)
 fee 43490, rebate 258455, net -214965
-{"terms":{"quantity":15000,"price":19010.000000,…},"fee":{"carry":"35/96","waiting":0},"rebate":{…}}
+{"terms":{"quantity":15000,…},"fee":{"carry":"35/96","waiting":0,"month_to_date":43490},"rebate":{…}}
 ```
 
 `statement(opening, changes, period, calendar)` accrues both legs on every day, open or closed. A
 closed day's amounts wait, and a business day posts its own with all that's waiting. The calendar
 says which days are business days. It may read from a port, and its failures reach you.
 
+A leg's `month_to_date` is what it has accrued in the line's calendar month, through the line's day,
+whether that's posted or waiting. It leaves out the carry, and starts again on each 1st, so the line
+for a month's last day shows that month's bill. A new loan's starts from 0. The position passes it
+on, so start each period where the last one ended.
+
+A position that was saved before there was a month to date still opens, but doesn't know it. Nor
+does a `Leg` that you build without one. Its lines show none until the next 1st, so that part of a
+month is never taken for the bill. If you have the figure, set it before the call, as in
+`opening.fee.month_to_date = 14_777`.
+
 | Name | What it is |
 |-|-|
 | `Terms` | The fee accrues on the `price`, and the rebate on the cash for each share. That's the price times the `margin`, a percentage to two places, rounded up to a multiple of the `step`, a price above 0. |
-| `Position` | The `terms`, and for the `fee` and the `rebate`, a `carry` and an amount that's `waiting`. Its JSON is exact, and every field is required. Another language's reader may round numbers of over 15 digits. |
+| `Position` | The `terms`, and for the `fee` and the `rebate`, a `carry`, an amount that's `waiting` and the last day's `month_to_date`. Its JSON is exact, and every field but `month_to_date` is required. Another language's reader may round numbers of over 15 digits. |
 | `Change` | A `date`, and an `action`: `:set_price`, `:set_fee_rate`, `:set_rebate_rate`, `:lend_shares` or `:return_shares`. It counts from the start of its date. List them in any order. Those of one date apply in the order listed. |
 | `Statement` | The `lines`, the `fee_total` and `rebate_total` that were accrued, the `net` (fee less rebate), and the `closing` position. |
-| `Line` | A day's `date`, `is_business_day`, `terms` and `cash_per_share`. Its `fee` and `rebate` each have the `amount`, the `carry` out, what's `posted` and what's still `waiting`. |
+| `Line` | A day's `date`, `is_business_day`, `terms` and `cash_per_share`. Its `fee` and `rebate` each have the `amount`, the `carry` out, what's `posted`, what's still `waiting` and the `month_to_date`. |
 
 A refusal is a `StatementRefusal`. An `index` is a change's place in your list, from 0.
 
@@ -128,7 +141,7 @@ A refusal is a `StatementRefusal`. An `index` is a change's place in your list, 
 | `:ends_before_start` | The period ends before it starts. |
 | `:outside_period(index)` | The change is dated before the period's start, or on or after its end. |
 | `:returns_too_many(index)` | The change returns more shares than are out at that moment. |
-| `:too_large` | One leg's daily products, added up without their signs, don't fit in 128 bits. Or a day's cash per share is more than a price can hold, or a quantity, a posting or a waiting amount doesn't fit in an Int. |
+| `:too_large` | One leg's daily products, added up without their signs, don't fit in 128 bits. Or a day's cash per share is more than a price can hold, or a quantity, a posting, a waiting amount or a month to date doesn't fit in an Int. |
 
 Check a margin from outside with `Margin.of(try Percent.read(text))`, and a step with
 `Step.of(try MinorUnits.read(text))`.
@@ -151,6 +164,10 @@ For a statement:
 - Each day's fee and rebate, and their carries, are what `accrue` gives for that day's terms and
   carry, whatever days the calendar closes. They add up to the totals, and the net is fee less
   rebate.
+- On the 1st of a month, each leg's month to date is that day's amount. On any other day, it's the
+  day before's figure plus that day's amount, or none if that figure was none.
+- So it's the sum of the amounts of its calendar month's lines so far, plus the opening position's
+  figure if the month began before the period.
 - If a statement is given, then so are its two parts, each with its own changes and the position
   passed on. They give the same lines and closing position.
 - Each day has one line, with the calendar's answer. Its terms are the day before's, after that
@@ -187,9 +204,9 @@ The package's own code never panics, and always finishes if your calendar does.
 
 ### Where the proofs stop
 - The first two lists are for a calendar that's a plain function of the date. The rules on
-  splitting, left-out days, signs and a statement's match with `accrue` are for one that can't fail.
-  The others also cover one that fails with a type of its own, but not with the call's own `Refusal`
-  or `StatementRefusal`, which would look like a refusal.
+  splitting, left-out days, signs, a month's sum and a statement's match with `accrue` are for one
+  that can't fail. The others also cover one that fails with a type of its own, but not with the
+  call's own `Refusal` or `StatementRefusal`, which would look like a refusal.
 - They assume the claims of Stet's standard library, such as those on dates, u128 and JSON.
 - The textbook formulas are in proved.stet.
 
@@ -204,8 +221,9 @@ The package's own code never panics, and always finishes if your calendar does.
   compared with a plain version that has integers of any size.
 - That a statement which has to be refused for another reason isn't refused as `:too_large`. Random
   statements and their refusals are compared with a plain version that has integers of any size.
-- That a new position has nothing carried or waiting, and that JSON with a field that's missing or
-  out of range is rejected.
+- That a new position has nothing carried, waiting or accrued, and that JSON is rejected if a
+  required field is missing, or any is out of range.
+- That a position which was saved before there was a month to date opens, with none for it.
 
 Scripts also run the longest period, of 3.65 million days, in a built program. A statement with a
-mark on each day takes about 10 ms for a century, and about a second and 1 GB for that period.
+mark on each day takes about 10 ms for a century, and about a second and 1.1 GB for that period.
