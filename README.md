@@ -152,9 +152,8 @@ For both `accrue` and `accrue_on`, with any carry:
 - The total plus the carry out is exactly the carry in plus what was earned.
 - Each day of the period has one booking, which depends only on that day and what was carried in.
 - If a period can be accrued, then so can its two parts, and they give the same bookings.
-- A call succeeds unless the period ends before it starts, its product doesn't fit in 128 bits, or
-  your calendar fails on one of its days. In those cases it never does. A refusal is never for the
-  wrong reason, and a calendar that answers for each of the period's days is never blamed.
+- A call fails exactly when the period ends before it starts, its product doesn't fit in 128 bits,
+  or your calendar fails on one of its days. The reason that a refusal gives is true.
 - A day that the calendar leaves out books 0, and no amount has the opposite sign to the rate.
 - `accrue` gives the same answer as `accrue_on` with a calendar that leaves no day out.
 
@@ -166,20 +165,21 @@ For a statement:
   rebate.
 - On the 1st of a month, each leg's month to date is that day's amount. On any other day, it's the
   day before's figure plus that day's amount, or none if that figure was none.
-- So it's the sum of the amounts of its calendar month's lines so far, plus the opening position's
-  figure if the month began before the period.
-- If a statement is given, then so are its two parts, each with its own changes and the position
+- So a month to date is the sum of that month's amounts so far. If the month began before the
+  period, the opening position's figure stands for the earlier days.
+- If a statement succeeds, then so do its two parts, each with its own changes and the position
   passed on. They give the same lines and closing position.
 - Each day has one line, with the calendar's answer. Its terms are the day before's, after that
-  date's changes in the order listed. The closing position is the last line's, or else the opening
-  one, and its quantity is the opening one plus all that was lent, less all that was returned.
+  date's changes in the order listed.
+- The closing position is the last line's, or the opening one if the period is empty. Its quantity
+  is the opening one plus all that was lent, less all that was returned.
 - The cash per share is the smallest multiple of the step that covers the price times the margin.
-- It's given exactly when the calendar answers for each day and none of the refusals applies. A
-  change that a refusal names is at fault for that reason, and `:ends_before_start` is never wrong.
+- A statement fails exactly when one of the refusals applies, or your calendar fails on one of its
+  days. The reason that a refusal gives is true, and a change that it names is at fault. For
+  `:too_large`, the reason is only tested.
 - Every position is restored exactly from its JSON.
 
-For a calendar that reads from a port, whatever it answers, test/importer.sh proves from an
-importing project that:
+For a calendar that reads from a port, whatever it answers (proved by test/importer.sh):
 - The daily amounts add up to the period total, and every carry is less than one minor unit.
 - Each day has one booking, whose amount and carry follow exactly from its date, its `is_accruing`
   and what was carried in. The period's carry is the last day's.
@@ -188,13 +188,14 @@ importing project that:
   date's changes and its `is_business_day`, and the closing position is the last line's.
 
 For `accrue`, against the textbook formula of each of the four day counts:
-- A new loan's total is the formula's, rounded toward zero.
+- With nothing carried in, the total is the formula's, rounded toward zero.
 - A period that earns up to 2.122 × 10^18 minor units, of either sign, is accepted. One that earns
   2.123 × 10^18 or more is refused.
 
 For a carry:
 - `Carry.of` accepts every fraction with a positive denominator that's less than one unit and is a
-  whole number of `1/parts_per_unit`, and no other. The carry has exactly that value.
+  whole number of parts, and no other. The carry has exactly that value. A minor unit has
+  `parts_per_unit` parts, which is about 1.6 × 10^20.
 - A carry's text is a fraction in lowest terms with exactly its value, and `Carry.read` gives what
   `Carry.of` does for any fraction whose numbers fit in an i128.
 - Every carry is restored exactly from its text, from a JSON record that holds it, and by
@@ -203,11 +204,16 @@ For a carry:
 The package's own code never panics, and always finishes if your calendar does.
 
 ### Where the proofs stop
-- The first two lists are for a calendar that's a plain function of the date. The rules on
-  splitting, left-out days, signs, a month's sum and a statement's match with `accrue` are for one
-  that can't fail. The others also cover one that fails with a type of its own, but not with the
+- The carry or position that you pass in is taken on trust. It has no date, so nothing checks that a
+  period starts where the last one ended. If days are skipped or run twice, a month to date may not
+  be the month's bill: after a skipped 1st, it still includes the earlier month's.
+- The first two lists are for a calendar that's a plain function of the date. For one that reads
+  from a port, rely on the third.
+- Five rules are proved only for a calendar that can't fail: those on splitting, left-out days,
+  signs, a month's sum and a statement's match with `accrue`.
+- A calendar should fail with a type of its own. The proofs don't cover one that fails with the
   call's own `Refusal` or `StatementRefusal`, which would look like a refusal.
-- They assume the claims of Stet's standard library, such as those on dates, u128 and JSON.
+- The proofs assume the claims of Stet's standard library, such as those on dates, u128 and JSON.
 - The textbook formulas are in proved.stet.
 
 ## What's only tested
@@ -219,8 +225,8 @@ The package's own code never panics, and always finishes if your calendar does.
 - Reading prices, rates and carries from CSV, and prices and rates from text.
 - A loan whose terms change over several periods, with its carry saved between them. This is
   compared with a plain version that has integers of any size.
-- That a statement which has to be refused for another reason isn't refused as `:too_large`. Random
-  statements and their refusals are compared with a plain version that has integers of any size.
+- That a statement is refused as `:too_large` only when something is too large. Random statements
+  and their refusals are compared with a plain version that has integers of any size.
 - That a new position has nothing carried, waiting or accrued, and that JSON is rejected if a
   required field is missing, or any is out of range.
 - That a position which was saved before there was a month to date opens, with none for it.
