@@ -319,6 +319,26 @@ spec fn changes_in(changes: [Change], period: Period) -> [Change] {
   changes.filter(change => period.has(change.date))
 }
 
+// A loan whose closing position is passed on has one line for each day, whatever period it's given
+// next. An empty period closes with its opening position, so this holds along any run of periods.
+pub proof fn no_day_is_skipped_or_accrued_twice(
+  opening: Position,
+  first_changes: [Change],
+  first: Period,
+  second_changes: [Change],
+  second: Period,
+  calendar: readonly fn(Date) -> Bool,
+) {
+  require first.start < first.end
+
+  claim if statement(opening, first_changes, first, calendar) returns early
+      and statement(early.closing, second_changes, second, calendar) returns late {
+    lines = early.lines + late.lines
+    lines.size == epoch_day(second.end) - epoch_day(first.start)
+      and every at, line in lines { epoch_day(line.date) == epoch_day(first.start) + at }
+  }
+}
+
 // A month to date is the bill that the desk would add up by hand: no amount is missed, or billed in
 // another month. If the month began before the period, the opening position gives its earlier days.
 pub proof fn month_to_date_is_the_months_sum(
