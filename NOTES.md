@@ -40,6 +40,10 @@ For a statement:
     day before's figure plus that day's amount. A new loan's starts from 0, and a position passes it
     on to the next period.
 16. A month to date never changes an amount, a carry, a posting or a total.
+17. From a position with a date, it starts on that date or is refused, even if no shares are out or
+    the period is empty. A closing position's date is its period's end, but an empty period leaves
+    the position as it was. So a loan whose closing positions are passed on never skips a day, or
+    accrues one twice.
 
 ## Other rules
 - Under 30/360, the 30th of a 31-day month books nothing, and February's last day books the rest
@@ -53,5 +57,6 @@ For a statement:
 - A day's cash per share has to fit even if no shares are out, since its line shows it.
 - The quantity has to fit after each change, even if the next one returns the shares. The cash per
   share has to fit only at the day's last price.
-- A position has no date, so its month to date is taken to be that of the day before the period. If
-  days are skipped between two statements, a 1st among them doesn't restart it.
+- A period that starts on the wrong date is refused before the calendar is asked about any day.
+- If a position has no date, its month to date is taken to be that of the day before the period. A
+  1st that was skipped doesn't restart it.

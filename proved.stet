@@ -337,6 +337,13 @@ pub proof fn no_day_is_skipped_or_accrued_twice(
     lines.size == epoch_day(second.end) - epoch_day(first.start)
       and every at, line in lines { epoch_day(line.date) == epoch_day(first.start) + at }
   }
+
+  if statement(opening, first_changes, first, calendar) returns early
+      and statement(early.closing, second_changes, second, calendar) returns late {
+    prove second.start == first.end
+    has_a_line_for_each_day(early.lines, opening, first_changes, first)
+    has_a_line_for_each_day(late.lines, early.closing, second_changes, second)
+  }
 }
 
 // A month to date is the bill that the desk would add up by hand: no amount is missed, or billed in

@@ -106,6 +106,11 @@ spec fn Ledger.has_taken(self, entry: Entry, product: Int, before: Ledger) -> Bo
     and @products.value() == before.products.value() + product.abs()
 }
 
+// The books hold all of this position but its date.
+spec fn Books.is_at(self, position: Position) -> Bool {
+  @terms == position.terms and @fees.leg == position.fee and @rebates.leg == position.rebate
+}
+
 // The line may be the next in these books.
 spec fn Books.can_take(
   self,
@@ -116,7 +121,7 @@ spec fn Books.can_take(
 ) -> Bool {
   line.date == date
     and line.is_business_day == is_business_day
-    and line.follows(@position(), changes)
+    and line.follows(@position(date), changes)
     and @fees.has_room_for(line.fee_product())
     and @rebates.has_room_for(line.rebate_product())
 }

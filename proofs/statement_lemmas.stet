@@ -60,6 +60,26 @@ proof fn a_part_follows(
   }
 }
 
+// The position after a period's first days may start on the next of them.
+proof fn a_part_follows_on(
+  lines: [Line],
+  opening: Position,
+  changes: [Change],
+  period: Period,
+  middle: Date,
+) {
+  require period.start <= middle <= period.end, are_lines_for(lines, opening, changes, period)
+
+  days = epoch_day(middle) - epoch_day(period.start)
+  claim position_after(lines, days, opening).may_start_on(middle)
+
+  time.epoch_day_round_trip(period.start)
+  time.epoch_day_round_trip(middle)
+  if days > 0 {
+    prove epoch_day(lines[days - 1].date) == epoch_day(middle) - 1
+  }
+}
+
 proof fn lines_split(
   lines: [Line],
   opening: Position,
@@ -80,8 +100,23 @@ proof fn lines_split(
   )
 
   parts_fit(lines, days)
+  a_part_follows_on(lines, opening, changes, period, middle)
   a_part_follows(lines, opening, changes, period.start, first)
   a_part_follows(lines, opening, changes, period.start, second)
+}
+
+proof fn has_a_line_for_each_day(
+  lines: [Line],
+  opening: Position,
+  changes: [Change],
+  period: Period,
+) {
+  require are_lines_for(lines, opening, changes, period)
+
+  claim every at, line in lines { epoch_day(line.date) == epoch_day(period.start) + at }
+
+  time.epoch_day_round_trip(period.start)
+  time.epoch_day_round_trip(period.end)
 }
 
 // A new month begins on each 1st, and on no other day.

@@ -18,14 +18,16 @@ pub data Terms {
 // as in a position that was saved before there was such a figure.
 pub data Leg { carry: Carry, waiting: Int, month_to_date: Int? = none }
 
-// A field that JSON has lost is never read as zero. A month to date is then none, and any other is
-// required.
-pub data Position { terms: Terms, fee: Leg, rebate: Leg }
+// `date` is the end of the last period that had any days, and so the start of the next. It's none
+// for a new loan, or if it isn't known, and then a period may start on any day.
+pub data Position { terms: Terms, fee: Leg, rebate: Leg, date: Date? }
 
+// A field that JSON has lost is never read as zero. A month to date or a date is then none, and any
+// other is required.
 pub Position is Json { is_saved = true }
 
-// The position of a new loan, which has nothing carried, waiting or accrued.
+// The position of a new loan, which has nothing carried, waiting or accrued, and no date.
 pub fn Position.new(terms: Terms) -> Position {
   leg = Leg { carry: Carry.zero(), waiting: 0, month_to_date: 0 }
-  Position { terms, fee: leg, rebate: leg }
+  Position { terms, fee: leg, rebate: leg, date: none }
 }

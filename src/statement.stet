@@ -32,12 +32,14 @@ pub type Statement {
   // Nothing is posted on a closed day, or waits past a business day.
   claim every line in @lines { posts_only_when_open(line) }
 
-// A change is named by its index in the list that was given, counting from 0.
+// A change is named by its index in the list that was given, counting from 0. `wrong_start` has the
+// date on which the period should start.
 pub type StatementRefusal =
   | ends_before_start
   | outside_period(Size)
   | returns_too_many(Size)
   | too_large
+  | wrong_start(Date)
 
 pub StatementRefusal is Shown {
   fn text(self) -> Text {
@@ -46,13 +48,15 @@ pub StatementRefusal is Shown {
       :outside_period(index) => "the change at index {index} is dated outside the period"
       :returns_too_many(index) => "the change at index {index} returns more shares than are out"
       :too_large => "a product, a quantity or an amount of money is too large"
+      :wrong_start(date) => "the period should start on {date}, where the last one ended"
     }
   }
 }
 
 // Accrues a loan's fee and rebate on every day of a period, and posts them on the days for which
 // `calendar` returns true. It's asked once about each day, in order. If it fails, so does this
-// call. The changes may be in any order, and those of one date apply in the order listed.
+// call. The changes may be in any order, and those of one date apply in the order listed. If the
+// opening position has a date, the period has to start on it.
 pub fn statement<E>(
   opening: Position,
   changes: [Change],
@@ -66,6 +70,8 @@ pub fn statement<E>(
     result.closing.terms.quantity == opening.terms.quantity + changes.sum(shares_added)
   }
 
+  claim if not opening.may_start_on(period.start) { fails StatementRefusal(_) }
+  claim if succeeds and period.start < period.end { result.closing.date == period.end }
   claim if succeeds { accounts_for_every_unit(result, opening) }
   claim if succeeds { are_lines_for(result.lines, opening, changes, period) }
   claim if succeeds { shows_calendar(result.lines, calendar) }
@@ -81,6 +87,7 @@ pub fn statement<E>(
   }
 
   if period.end < period.start { fail StatementRefusal.ends_before_start }
+  if opening.date is some(date) and date != period.start { fail StatementRefusal.wrong_start(date) }
 
   var business_days = List<Bool>()
   for day in period.start.day_number()..period.end.day_number() {
@@ -101,6 +108,7 @@ fn draw_up(opening: Position, changes: [Change], period: Period, business_days: 
     fails StatementRefusal {
   // With `proved require`, an importer's `must not panic` couldn't prove this function's guards.
   require period.start <= period.end
+  require opening.date is none or opening.date == period.start
   require business_days.size == period.end.day_number() - period.start.day_number()
   claim if fails refusal { refusal.applies(opening, changes, period) }
   claim if succeeds {
@@ -124,7 +132,7 @@ fn draw_up(opening: Position, changes: [Change], period: Period, business_days: 
     invariant lines.size == at and shows_answers(lines, business_days)
     invariant is_drawn_day_by_day(lines, opening, changes, period.start)
     invariant every line in lines { posts_only_when_open(line) }
-    invariant books.position() == position_after(lines, at, opening)
+    invariant books.is_at(position_after(lines, at, opening))
     invariant books.terms.quantity
       == quantity_before(date_of_epoch_day(first + at), opening, changes)
     invariant books.adds_up(lines, opening)
@@ -155,7 +163,7 @@ fn draw_up(opening: Position, changes: [Change], period: Period, business_days: 
     fee_total,
     rebate_total,
     net: fee_total - rebate_total,
-    closing: books.position(),
+    closing: if lines.is_empty() { opening } else { books.position(period.end) },
   }
 }
 
@@ -166,8 +174,8 @@ fn Books.new(opening: Position) -> Books {
   Books { terms: opening.terms, fees: Ledger.new(opening.fee), rebates: Ledger.new(opening.rebate) }
 }
 
-fn Books.position(self) -> Position {
-  Position { terms: @terms, fee: @fees.leg, rebate: @rebates.leg }
+fn Books.position(self, date: Date) -> Position {
+  Position { terms: @terms, fee: @fees.leg, rebate: @rebates.leg, date }
 }
 
 // Applies the date's changes, and then books both legs.

@@ -19,6 +19,8 @@ pub spec fn accounts_for_every_unit(drawn: Statement, opening: Position) -> Bool
 
 pub spec fn Period.has(self, date: Date) -> Bool { @start <= date < @end }
 
+pub spec fn Position.may_start_on(self, start: Date) -> Bool { @date is none or @date == start }
+
 pub spec fn changes_on(changes: [Change], date: Date) -> [Change] {
   changes.filter(change => change.date == date)
 }
@@ -92,7 +94,8 @@ pub spec fn Line.follows(self, before: Position, changes: [Change]) -> Bool {
 // The position after the first `days` of these lines.
 pub spec fn position_after(lines: [Line], days: Int, opening: Position) -> Position {
   line = lines.get(days - 1) else return opening
-  Position { terms: line.terms, fee: line.fee.leg(), rebate: line.rebate.leg() }
+  next_day = date_of_epoch_day(epoch_day(line.date) + 1)
+  Position { terms: line.terms, fee: line.fee.leg(), rebate: line.rebate.leg(), date: next_day }
 }
 
 // Where a leg stands after this day.
@@ -125,7 +128,8 @@ pub spec fn are_lines_for(
   changes: [Change],
   period: Period,
 ) -> Bool {
-  lines.size == epoch_day(period.end) - epoch_day(period.start)
+  opening.may_start_on(period.start)
+    and lines.size == epoch_day(period.end) - epoch_day(period.start)
     and changes.all(change => period.has(change.date))
     and is_drawn_day_by_day(lines, opening, changes, period.start)
     and products_fit(lines)
@@ -163,5 +167,6 @@ pub spec fn StatementRefusal.applies(
     :returns_too_many(index) => changes.get(index) is some(change)
       and returns_more_than(quantity_before(change.date, opening, changes), changes, index)
     :too_large => true
+    :wrong_start(date) => opening.date == date and period.start != date
   }
 }

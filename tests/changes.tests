@@ -51,8 +51,12 @@ test "each change counts from its date, wherever it's listed" {
     (43_490, 258_455),
   ]
   expect totals(days) == (43_490, 258_455) and days.net == -214_965
-  expect days.closing
-    == Position { terms: last, fee: leg("35/96", 0, 43_490), rebate: leg("-5/36", 0, 258_455) }
+  expect days.closing == Position {
+    terms: last,
+    fee: leg("35/96", 0, 43_490),
+    rebate: leg("-5/36", 0, 258_455),
+    date: date("2027-01-13"),
+  }
 }
 
 test "a statement can be split on a weekend, with its position saved in between" {
@@ -105,12 +109,17 @@ test "a loan that's wholly returned earns nothing, keeps its carries, and may be
     terms: Terms { ..loan_a, quantity: 0 },
     fee: leg("29/48", 0, 9752),
     rebate: leg("1/18", 0, 112_743),
+    date: date("2027-01-12"),
   }
 
   again = on("2027-01-12", :lend_shares(25_000))
   tuesday = statement(days.closing, [again], between("2027-01-12", "2027-01-13"), is_business_day)
-  expect tuesday.closing
-    == Position { terms: loan_a, fee: leg("29/32", 0, 14_628), rebate: leg("7/12", 0, 169_114) }
+  expect tuesday.closing == Position {
+    terms: loan_a,
+    fee: leg("29/32", 0, 14_628),
+    rebate: leg("7/12", 0, 169_114),
+    date: date("2027-01-13"),
+  }
 }
 
 test "products of opposite signs add up toward the 128 bits, and don't cancel" {

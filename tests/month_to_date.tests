@@ -69,6 +69,7 @@ fn having_accrued(terms: Terms, fee: Int?, rebate: Int?) -> Position {
     terms,
     fee: Leg { ..new.fee, month_to_date: fee },
     rebate: Leg { ..new.rebate, month_to_date: rebate },
+    date: none,
   }
 }
 

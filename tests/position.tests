@@ -1,10 +1,11 @@
 import accrual { BasisPoints, Leg, Position, Price, Terms }
 import json
-import ./helpers { carry, loan_a }
+import ./helpers { carry, date, loan_a }
 
-test "a new loan has nothing carried, waiting or accrued" {
+test "a new loan has nothing carried, waiting or accrued, and no date" {
   nothing_yet = Leg { carry: carry("0"), waiting: 0, month_to_date: 0 }
-  expect Position.new(loan_a) == Position { terms: loan_a, fee: nothing_yet, rebate: nothing_yet }
+  expect Position.new(loan_a)
+    == Position { terms: loan_a, fee: nothing_yet, rebate: nothing_yet, date: none }
 }
 
 const saved_terms = `{"terms":{"quantity":25000,"price":18725.000000,"fee_rate":37.5000,`
@@ -12,7 +13,7 @@ const saved_terms = `{"terms":{"quantity":25000,"price":18725.000000,"fee_rate":
 
 const saved = saved_terms
   + `"fee":{"carry":"11/32","waiting":4951,"month_to_date":14777},`
-  + `"rebate":{"carry":"-5/12","waiting":-57257,"month_to_date":0}}`
+  + `"rebate":{"carry":"-5/12","waiting":-57257,"month_to_date":0},"date":"2027-01-10"}`
 
 const saved_before_month_to_date = saved_terms
   + `"fee":{"carry":"11/32","waiting":4951},"rebate":{"carry":"-5/12","waiting":-57257}}`
@@ -22,6 +23,7 @@ test "a position is saved as JSON, and restored" {
     terms: loan_a,
     fee: Leg { carry: carry("11/32"), waiting: 4951, month_to_date: 14_777 },
     rebate: Leg { carry: carry("-5/12"), waiting: -57_257, month_to_date: 0 },
+    date: date("2027-01-10"),
   }
 
   expect json.encode(position) == saved
@@ -33,6 +35,7 @@ test "a position that was saved without a month to date opens, and doesn't make 
     terms: loan_a,
     fee: Leg { carry: carry("11/32"), waiting: 4951 },
     rebate: Leg { carry: carry("-5/12"), waiting: -57_257 },
+    date: none,
   }
 
   expect position.fee.month_to_date is none and position.rebate.month_to_date is none
@@ -54,6 +57,7 @@ test "numbers that a float would round are restored exactly" {
       month_to_date: Int.min_value(),
     },
     rebate: Leg { carry: carry("0"), waiting: Int.min_value(), month_to_date: Int.max_value() },
+    date: none,
   }
 
   expect json.decode<Position>(json.encode(position)) == position
@@ -72,6 +76,8 @@ test "JSON with a field that's missing, out of range or too fine is rejected" {
     ("102.00", "-0.01"),
     ("102.00", "102.001"),
     ("100.000000", "0"),
+    ("2027-01-10", "2027-02-30"),
+    ("2027-01-10", ""),
   )
 
   expect json.decode<Position>(saved.replace(good, bad)) fails json.Error { .. }

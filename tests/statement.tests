@@ -1,6 +1,6 @@
 // Statements of loans whose terms don't change.
 import accrual { Period, Position, Statement, StatementRefusal, Terms }
-import ./helpers { amounts, between, is_business_day, leg, loan_a, postings, totals }
+import ./helpers { amounts, between, date, is_business_day, leg, loan_a, postings, totals }
 
 fn statement_of(opening: Position, period: Period) -> Statement {
   accrual.statement(opening, [], period, is_business_day)
@@ -12,8 +12,12 @@ test "closed days accrue, and the next business day posts them" {
   expect totals(january) == (151_165, 0) and january.net == 151_165
   expect postings(january)[..4] == [(0, 0), (0, 0), (0, 0), (19_505, 0)]
   expect january.lines.sum(line => line.fee.posted) == 141_412
-  expect january.closing
-    == Position { terms, fee: leg("35/96", 9753, 151_165), rebate: leg("0", 0) }
+  expect january.closing == Position {
+    terms,
+    fee: leg("35/96", 9753, 151_165),
+    rebate: leg("0", 0),
+    date: date("2027-02-01"),
+  }
 }
 
 test "under 30/360, the weekend after an open 30th still earns" {
@@ -24,7 +28,7 @@ test "under 30/360, the weekend after an open 30th still earns" {
 }
 
 test "what was waiting is posted on the first business day, but isn't in the totals" {
-  opening = Position { terms: loan_a, fee: leg("0", 100), rebate: leg("0", -200) }
+  opening = Position { terms: loan_a, fee: leg("0", 100), rebate: leg("0", -200), date: none }
   days = statement_of(opening, between("2027-01-10", "2027-01-12"))
   expect totals(days) == (9752, 112_743)
   expect postings(days) == [(0, 0), (9852, 112_543)]
@@ -35,7 +39,7 @@ const too_much_cash = Terms { ..loan_a, price: 9_000_000_000_000, margin: 105 }
 
 test "an empty period returns its opening position" {
   terms = each(loan_a, too_much_cash)
-  opening = Position { terms, fee: leg("1/3", 7), rebate: leg("-1/4", -9) }
+  opening = Position { terms, fee: leg("1/3", 7), rebate: leg("-1/4", -9), date: none }
   empty = statement_of(opening, between("2027-01-04", "2027-01-04"))
   expect empty.lines == [] and totals(empty) == (0, 0) and empty.net == 0
   expect empty.closing == opening
@@ -56,7 +60,7 @@ test "a posting or a waiting amount may fill 64 bits, and no more" {
   period = each(between("2027-01-09", "2027-01-10"), between("2027-01-11", "2027-01-12"))
   (fee, rebate) = (Int.max_value() - 4876, Int.min_value() + 56_371)
   terms = Terms { ..loan_a, rebate_rate: -425 }
-  full = Position { terms, fee: leg("0", fee), rebate: leg("0", rebate) }
+  full = Position { terms, fee: leg("0", fee), rebate: leg("0", rebate), date: none }
 
   line = statement_of(full, period).lines[0]
   expect line.fee.posted + line.fee.waiting == Int.max_value()
@@ -83,4 +87,6 @@ test "a refusal says why" {
   expect "{StatementRefusal.returns_too_many(0)}"
     == "the change at index 0 returns more shares than are out"
   expect "{StatementRefusal.too_large}".ends_with("is too large")
+  expect "{StatementRefusal.wrong_start(date("2027-02-01"))}"
+    == "the period should start on 2027-02-01, where the last one ended"
 }

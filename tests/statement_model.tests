@@ -77,6 +77,8 @@ fn PlainLeg.book(edit self, date: Date, product: Integer, is_business_day: Bool)
 
 // Where several refusals apply, this gives the first that it meets, as the package does.
 fn Case.plain_statement(self) -> (List<Line>, Position) {
+  if @opening.date is some(due) and due != @period.start { fail StatementRefusal.wrong_start(due) }
+
   dates = @period.start.through(@period.end).filter(date => date != @period.end)
   if @changes.find_where(change => not dates.has(change.date)) is some(index) {
     fail StatementRefusal.outside_period(index)
@@ -103,7 +105,8 @@ fn Case.plain_statement(self) -> (List<Line>, Position) {
     lines.push(Line { date, is_business_day, terms, cash_per_share: cash, fee, rebate })
   }
 
-  (lines, Position { terms, fee: fees.leg, rebate: rebates.leg })
+  ended: Date? = if dates.is_empty() { @opening.date } else { @period.end }
+  (lines, Position { terms, fee: fees.leg, rebate: rebates.leg, date: ended })
 }
 
 // Draws the numbers of one case. They have up to `bits` bits, so that some cases are far from every
@@ -129,6 +132,15 @@ fn Dice.month_to_date(edit self) -> Int? {
     1 => Int.max_value() - @size()
     2 => Int.min_value() + @size()
     else => @signed()
+  }
+}
+
+// An opening position's date, for a period that starts on this day. A few are near it, but wrong.
+fn Dice.date(edit self, first: Int) -> Date? {
+  match @rng.below(10) {
+    0..=3 => none
+    4 => Date.from_day_number(first + @rng.between(-3, 3))
+    else => Date.from_day_number(first)
   }
 }
 
@@ -165,7 +177,7 @@ fn random_case(seed: u64) -> Case {
 
   period = Period { start: Date.from_day_number(first), end: Date.from_day_number(first + days) }
   Case {
-    opening: Position { terms, fee: dice.leg(), rebate: dice.leg() },
+    opening: Position { terms, fee: dice.leg(), rebate: dice.leg(), date: dice.date(first) },
     changes,
     period,
     holidays: period.start.through(period.end).filter(_ => dice.rng.below(3) == 0),
@@ -197,6 +209,7 @@ fn Case.ending(self) -> Str {
     return match refusal {
       :outside_period(_) => "outside"
       :returns_too_many(_) => "too many"
+      :wrong_start(_) => "wrong start"
       else => "too large"
     }
   }
@@ -205,7 +218,7 @@ fn Case.ending(self) -> Str {
 }
 
 test "the random cases are often accepted, and often refused for each reason" {
-  ending = each("accepted", "outside", "too many", "too large")
+  ending = each("accepted", "outside", "too many", "wrong start", "too large")
   expect List.filled_by(500, seed => random_case(u64(seed))).count(case => case.ending() == ending)
     >= 10
 }
