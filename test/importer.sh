@@ -38,6 +38,8 @@ fn fee(loan: Loan, period: Period, carry_in: Carry) -> Accrual {
 fn drawn(opening: Position, changes: [Change], period: Period) -> Statement {
   claim if succeeds { result.lines.sum(line => line.fee.amount) == result.fee_total }
   claim if succeeds { result.lines.sum(line => line.rebate.amount) == result.rebate_total }
+  claim if succeeds and opening.date is some(due) { period.start == due }
+  claim if succeeds and period.start < period.end { result.closing.date == period.end }
   claim if succeeds { accrual.accounts_for_every_unit(result, opening) }
   claim if succeeds { accrual.are_lines_for(result.lines, opening, changes, period) }
   claim if succeeds {

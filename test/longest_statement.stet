@@ -39,6 +39,7 @@ fn main() -> u8 {
     if found != span.expected or drawn.lines.size != span.days { return 1 }
     if closing.fee.month_to_date != span.to_date.0 { return 1 }
     if closing.rebate.month_to_date != span.to_date.1 { return 1 }
+    if closing.date != period.end { return 1 }
   }
 
   0

@@ -97,6 +97,15 @@ test "a statement asks its calendar once about each day, in order" (
   }
 }
 
+test "a statement that starts on the wrong date is refused, even if its calendar is down" {
+  opening = Position { ..Position.new(loan_a), date: new_year }
+  late = Period { start: new_year.with_day(4), end: new_year.with_day(5) }
+  with Exchange = FakeExchange { open_days: 0, down_from: new_year } {
+    expect statement(opening, [], late, date => Exchange.is_open(date)) fails :wrong_start(new_year)
+    expect dates_asked() == []
+  }
+}
+
 test "a statement fails with its calendar's first failure, and doesn't ask again" (
   start: Date,
   days_before: Days,

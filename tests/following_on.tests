@@ -1,7 +1,7 @@
 // A period starts where the last one ended.
 import accrual { Change, Position, Statement, statement }
 import json
-import ./helpers { between, date, is_business_day, loan_a }
+import ./helpers { between, date, is_business_day, loan_a, months_to_date, shown_on, totals }
 
 // The position is saved and restored before it's used.
 fn run(opening: Position, start: Str, end: Str, changes: [Change] = []) -> Statement {
@@ -14,16 +14,77 @@ test "an idle loan can't skip the days on which no shares were out" {
   idle = run(Position.new(loan_a), "2027-01-01", "2027-02-01", [all_back]).closing
   again = Change { date: date("2027-03-15"), action: :lend_shares(25_000) }
   expect run(idle, "2027-03-15", "2027-04-01", [again]) fails :wrong_start(date("2027-02-01"))
+
+  reopened = run(idle, "2027-02-01", "2027-04-01", [again])
+  expect totals(reopened) == (82_897, 958_316)
+  expect shown_on(reopened, "2027-03-31") == (82_897, 958_316)
 }
 
 test "a month can't skip its first weekend, or start a day early" {
   april = run(Position.new(loan_a), "2027-04-01", "2027-05-01").closing
   start = each("2027-05-03", "2027-04-30")
   expect run(april, start, "2027-06-01") fails :wrong_start(date("2027-05-01"))
+  expect shown_on(run(april, "2027-05-01", "2027-06-01"), "2027-05-31") == (151_165, 1_747_518)
+}
+
+fn mid_january() -> Position {
+  run(Position.new(loan_a), "2027-01-01", "2027-01-16").closing
 }
 
 test "a period can't be run again from its own closing position" {
-  midway = run(Position.new(loan_a), "2027-01-01", "2027-01-16").closing
-  rest = run(midway, "2027-01-16", "2027-02-01")
+  rest = run(mid_january(), "2027-01-16", "2027-02-01")
+  expect shown_on(rest, "2027-01-31") == (151_165, 1_747_517)
   expect run(rest.closing, "2027-01-16", "2027-02-01") fails :wrong_start(date("2027-02-01"))
+}
+
+test "a period may be run again from its opening position, to correct it" {
+  opening = mid_january()
+  _ = run(opening, "2027-01-16", "2027-02-01")
+  re_rate = Change { date: date("2027-01-20"), action: :set_fee_rate(50) }
+  corrected = run(opening, "2027-01-16", "2027-02-01", [re_rate])
+  expect shown_on(corrected, "2027-01-31") == (170_670, 1_747_517)
+}
+
+test "an empty period has to follow on too" {
+  opening = mid_january()
+  expect run(opening, "2027-01-16", "2027-01-16").closing == opening
+  expect run(opening, "2027-01-17", "2027-01-17") fails :wrong_start(date("2027-01-16"))
+}
+
+test "an empty period doesn't give a new loan a date" {
+  still_new = run(Position.new(loan_a), "2027-01-17", "2027-01-17").closing
+  expect still_new == Position.new(loan_a)
+  expect run(still_new, "2027-01-01", "2027-01-16").closing == mid_january()
+}
+
+test "a position may close on the last date that there is" {
+  last = run(Position.new(loan_a), "9999-12-30", "9999-12-31").closing
+  expect run(last, "9999-12-31", "9999-12-31").closing == last
+  expect run(last, "0000-01-01", "0000-01-02") fails :wrong_start(date("9999-12-31"))
+}
+
+// Earlier releases saved these positions, of loan A from 2027-01-01 to 2027-01-16.
+const saved_terms = `{"terms":{"quantity":25000,"price":18725.000000,"fee_rate":37.5000,`
+  + `"rebate_rate":425.0000,"day_count":"actual_360","margin":102.00,"step":100.000000},`
+
+const saved_before_date = saved_terms
+  + `"fee":{"carry":"17/32","waiting":0,"month_to_date":73144},`
+  + `"rebate":{"carry":"11/12","waiting":0,"month_to_date":845572}}`
+
+const saved_before_month_to_date =
+  saved_terms + `"fee":{"carry":"17/32","waiting":0},"rebate":{"carry":"11/12","waiting":0}}`
+
+test "a position that was saved without a date opens, and may start on any day" {
+  opening = json.decode<Position>(saved_before_date)
+  expect opening == Position { ..mid_january(), date: none }
+  expect run(opening, "2027-01-16", "2027-02-01") == run(mid_january(), "2027-01-16", "2027-02-01")
+  expect run(opening, "2027-01-18", "2027-02-01").closing.date == date("2027-02-01")
+}
+
+test "a position that was saved without a month to date opens too, and closes with a date" {
+  days = run(json.decode<Position>(saved_before_month_to_date), "2027-01-16", "2027-02-02")
+  expect totals(days) == (82_897, 958_316)
+  expect months_to_date(days)[..16].all(shown => shown == (none, none))
+  expect shown_on(days, "2027-02-01") == (4876, 56_371)
+  expect days.closing.date == date("2027-02-02")
 }

@@ -38,3 +38,9 @@ pub fn postings(statement: Statement) -> List<(Int, Int)> {
 pub fn months_to_date(statement: Statement) -> List<(Int?, Int?)> {
   statement.lines.map(line => (line.fee.month_to_date, line.rebate.month_to_date))
 }
+
+// The months to date on one day's line.
+pub fn shown_on(drawn: Statement, day: Str) -> (Int?, Int?) {
+  at = drawn.lines.find_where(line => line.date == date(day)) else panic("{day} has no line")
+  months_to_date(drawn)[at]
+}

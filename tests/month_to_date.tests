@@ -2,16 +2,11 @@
 import accrual { Change, DayCount, Leg, Period, Position, Statement, Terms, statement }
 import json
 import ./helpers {
-  amounts, between, date, is_business_day, loan_a, months_to_date, postings, totals,
+  amounts, between, date, is_business_day, loan_a, months_to_date, postings, shown_on, totals,
 }
 
 fn statement_of(opening: Position, period: Period) -> Statement {
   statement(opening, [], period, is_business_day)
-}
-
-fn shown_on(drawn: Statement, day: Str) -> (Int?, Int?) {
-  at = drawn.lines.find_where(line => line.date == date(day)) else panic("{day} has no line")
-  months_to_date(drawn)[at]
 }
 
 const january = between("2027-01-01", "2027-02-01")
