@@ -1,10 +1,7 @@
 # Notes
 
 ## Open questions
-- **What's the month to date of a position that was saved before there was one?** Such a position
-  doesn't say what its month has accrued, and counting from 0 would pass part of a month off as its
-  bill. So it opens, and accrues and posts as ever, but its month to date is none until the next
-  1st. A caller who knows the figure can put it in the position.
+None.
 
 ## Rules that must always hold
 1. The daily amounts add up to the period total.
@@ -17,8 +14,9 @@
    `accrue_on` never refuse one that fits for its size.
 6. Every day of the period is booked once, and a day that `accrue_on`'s calendar leaves out earns
    nothing.
-7. A carry or a position that's saved is restored exactly. A fraction that would have to be rounded
-   is refused.
+7. A carry or a position that's saved is restored exactly, date included. A fraction that would have
+   to be rounded is refused. A position that an earlier version saved still opens, with none for
+   the parts that it lacks.
 8. A calendar's failure fails the call, and reaches the caller unwrapped. It's never taken for a day
    that's left out or closed.
 
@@ -44,6 +42,8 @@ For a statement:
     the period is empty. A closing position's date is its period's end, but an empty period leaves
     the position as it was. So a loan whose closing positions are passed on never skips a day, or
     accrues one twice.
+18. Code that builds a position from its parts has to give every one. It may say that a month to
+    date or the date is none, but no part has a default.
 
 ## Other rules
 - Under 30/360, the 30th of a 31-day month books nothing, and February's last day books the rest

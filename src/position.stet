@@ -1,4 +1,5 @@
-// Where a loan stands between two days.
+// Where a loan stands between two days. No field here has a default, so that code which builds a
+// position from its parts has to give them all.
 part of accrual
 
 // The shares that are out, and what they earn. The fee accrues on the price. The rebate accrues on
@@ -16,7 +17,7 @@ pub data Terms {
 // Where the fee or the rebate stands. What it has earned but not posted is a fraction, `carry`, and
 // whole minor units, `waiting`. Its month to date is the last day's, or none if that isn't known,
 // as in a position that was saved before there was such a figure.
-pub data Leg { carry: Carry, waiting: Int, month_to_date: Int? = none }
+pub data Leg { carry: Carry, waiting: Int, month_to_date: Int? }
 
 // `date` is the end of the last period that had any days, and so the start of the next. It's none
 // for a new loan, or if it isn't known, and then a period may start on any day.

@@ -33,8 +33,8 @@ test "a position is saved as JSON, and restored" {
 test "a position that was saved without a month to date opens, and doesn't make one up" {
   position = Position {
     terms: loan_a,
-    fee: Leg { carry: carry("11/32"), waiting: 4951 },
-    rebate: Leg { carry: carry("-5/12"), waiting: -57_257 },
+    fee: Leg { carry: carry("11/32"), waiting: 4951, month_to_date: none },
+    rebate: Leg { carry: carry("-5/12"), waiting: -57_257, month_to_date: none },
     date: none,
   }
 
