@@ -1,5 +1,7 @@
 // A period starts where the last one ended.
 import accrual { Change, Position, Statement, statement }
+import bytes { Bytes }
+import codec
 import json
 import ./helpers { between, date, is_business_day, loan_a, months_to_date, shown_on, totals }
 
@@ -87,4 +89,20 @@ test "a position that was saved without a month to date opens too, and closes wi
   expect months_to_date(days)[..16].all(shown => shown == (none, none))
   expect shown_on(days, "2027-02-01") == (4876, 56_371)
   expect days.closing.date == date("2027-02-02")
+}
+
+// An importer's own record, as the same two releases wrote it in Stet's binary format.
+data Book is Bytes { position: Position }
+
+fn position_in(hex: Str) -> Position? { bytes.try_decode<Book>(try codec.from_hex(hex))?.position }
+
+test "those positions open from a binary record too" {
+  before_date = "8145dd83016c56d2ebe78323a6cbd572e84531372f33321ab81d010087654b6e4e9cb1aac44bdd0aeb"
+    + "06f3c04b5f1c40d3185c041ad8b80519a8611b00e1f50519d8271a90d9408323a6cbd572e84531312f3132"
+    + "1a04e70c00"
+  before_month_to_date = "8145dd83016c56d2ebe78223a672e84531372f33320087654b6e4e9cb1aac44bdd0aeb"
+    + "06f3c04b5f1c40d3185c041ad8b80519a8611b00e1f50519d8271a90d9408223a672e84531312f313200"
+
+  expect position_in(before_date) == json.decode<Position>(saved_before_date)
+  expect position_in(before_month_to_date) == json.decode<Position>(saved_before_month_to_date)
 }
