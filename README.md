@@ -109,7 +109,7 @@ fn main() {
 2027-01-11 15000 out, accrued (11882, 34354), posted (21783, 148868), month to date (31609, 262496)
 2027-01-12 15000 out, accrued (11881, -4041), posted (11881, -4041), month to date (43490, 258455)
 fee 43490, rebate 258455, net -214965
-{"terms":{"quantity":15000,…},"fee":{"carry":"35/96","waiting":0,"month_to_date":43490},"rebate":{…}}
+{"terms":{"quantity":15000,…},"fee":{"carry":"35/96","waiting":0,"month_to_date":43490},"rebate":{…},"date":"2027-01-13"}
 ```
 
 `statement(opening, changes, period, calendar)` accrues both legs on every day, open or closed. A
@@ -119,17 +119,12 @@ says which days are business days. It may read from a port, and its failures rea
 A leg's `month_to_date` is what it has accrued in the line's calendar month, through the line's day,
 whether that's posted or waiting. It leaves out the carry, and starts again on each 1st, so the line
 for a month's last day shows that month's bill. A new loan's starts from 0. The position passes it
-on, so start each period where the last one ended.
-
-A position that was saved before there was a month to date still opens, but doesn't know it. Nor
-does a `Leg` that you build without one. Its lines show none until the next 1st, so that part of a
-month is never taken for the bill. If you have the figure, set it before the call, as in
-`opening.fee.month_to_date = 14_777`.
+on to the next period.
 
 | Name | What it is |
 |-|-|
 | `Terms` | The fee accrues on the `price`, and the rebate on the cash for each share. That's the price times the `margin`, a percentage to two places, rounded up to a multiple of the `step`, a price above 0. |
-| `Position` | The `terms`, and for the `fee` and the `rebate`, a `carry`, an amount that's `waiting` and the last day's `month_to_date`. Its JSON is exact, and every field but `month_to_date` is required. Another language's reader may round numbers of over 15 digits. |
+| `Position` | The `terms`, and for the `fee` and the `rebate`, a `carry`, an amount that's `waiting` and the last day's `month_to_date`. Its `date` is the day on which its period ended, and the next must start. |
 | `Change` | A `date`, and an `action`: `:set_price`, `:set_fee_rate`, `:set_rebate_rate`, `:lend_shares` or `:return_shares`. It counts from the start of its date. List them in any order. Those of one date apply in the order listed. |
 | `Statement` | The `lines`, the `fee_total` and `rebate_total` that were accrued, the `net` (fee less rebate), and the `closing` position. |
 | `Line` | A day's `date`, `is_business_day`, `terms` and `cash_per_share`. Its `fee` and `rebate` each have the `amount`, the `carry` out, what's `posted`, what's still `waiting` and the `month_to_date`. |
@@ -139,12 +134,49 @@ A refusal is a `StatementRefusal`. An `index` is a change's place in your list, 
 | Refusal | Why |
 |-|-|
 | `:ends_before_start` | The period ends before it starts. |
+| `:wrong_start(date)` | The period doesn't start on the opening position's `date`, which is where it should. |
 | `:outside_period(index)` | The change is dated before the period's start, or on or after its end. |
 | `:returns_too_many(index)` | The change returns more shares than are out at that moment. |
 | `:too_large` | One leg's daily products, added up without their signs, don't fit in 128 bits. Or a day's cash per share is more than a price can hold, or a quantity, a posting, a waiting amount or a month to date doesn't fit in an Int. |
 
 Check a margin from outside with `Margin.of(try Percent.read(text))`, and a step with
 `Step.of(try MinorUnits.read(text))`.
+
+### From one period to the next
+Start each period on the last one's `closing.date`. Any other start is refused, even if no shares
+are out or the period is empty. An empty period that isn't refused leaves the position as it was.
+
+- **To reopen an idle loan,** start where it left off, and lend on the later date. If it last closed
+  on February 1st and is lent again on March 15th, run February 1st to April 1st, with a
+  `:lend_shares` change dated March 15th.
+- **To correct a period,** run it again from its *opening* position.
+- **A position with no date may start on any day,** so nothing checks that period's start. A new
+  loan's has none, and nor has one that was saved before positions had dates. If you know the date,
+  set `opening.date` before the call.
+
+### Storing a position
+Its JSON is exact, though another language's reader may round numbers of over 15 digits. To keep it
+in columns, store all 14 of its parts, as test/nightly.stet does:
+
+| From | Store |
+|-|-|
+| `terms` | `quantity`, `price`, `fee_rate`, `rebate_rate`, `day_count`, `margin` and `step` |
+| `fee` | `carry`, `waiting` and `month_to_date` |
+| `rebate` | `carry`, `waiting` and `month_to_date` |
+| The position itself | `date` |
+
+Code that builds a position from its parts doesn't compile unless it gives them all. A month to date
+or the date may be `none`, which says that it isn't known, so those columns have to allow for that.
+Use `Position.new` only for a new loan, since it starts each month to date from 0.
+
+A position that an earlier version saved still opens, with none for a date or a month to date that
+it lacks. Every other field is required. A leg with no month to date shows none until the next 1st,
+so that part of a month is never taken for the bill. If you have the figure, set it before the call,
+as in `opening.fee.month_to_date = 14_777`.
+
+**Take care in going back to an earlier version.** It drops the newer parts of a position from JSON:
+the date, and the months to date too if it's from before those. It can't read a newer position from
+a binary record at all.
 
 ## What's proved
 For both `accrue` and `accrue_on`, with any carry:
@@ -169,6 +201,10 @@ For a statement:
   period, the opening position's figure stands for the earlier days.
 - If a statement succeeds, then so do its two parts, each with its own changes and the position
   passed on. They give the same lines and closing position.
+- From a position with a date, a statement starts on that date or is refused. Unless its period is
+  empty, its closing position's date is the period's end.
+- So if the closing position of a period that has any days opens another, no day is skipped or
+  accrued twice.
 - Each day has one line, with the calendar's answer. Its terms are the day before's, after that
   date's changes in the order listed.
 - The closing position is the last line's, or the opening one if the period is empty. Its quantity
@@ -177,7 +213,7 @@ For a statement:
 - A statement fails exactly when one of the refusals applies, or your calendar fails on one of its
   days. The reason that a refusal gives is true, and a change that it names is at fault. For
   `:too_large`, the reason is only tested.
-- Every position is restored exactly from its JSON.
+- Every position is restored exactly from its JSON, date included.
 
 For a calendar that reads from a port, whatever it answers (proved by test/importer.sh):
 - The daily amounts add up to the period total, and every carry is less than one minor unit.
@@ -186,6 +222,8 @@ For a calendar that reads from a port, whatever it answers (proved by test/impor
 - A statement's daily amounts add up to its totals, and what was waiting plus what's accrued equals
   what's posted plus what's left waiting. Each line follows exactly from the position before it, its
   date's changes and its `is_business_day`, and the closing position is the last line's.
+- A statement that succeeds starts on its opening position's date, if that has one. Unless its
+  period is empty, its closing position's date is the period's end.
 
 For `accrue`, against the textbook formula of each of the four day counts:
 - With nothing carried in, the total is the formula's, rounded toward zero.
@@ -204,13 +242,15 @@ For a carry:
 The package's own code never panics, and always finishes if your calendar does.
 
 ### Where the proofs stop
-- The carry or position that you pass in is taken on trust. It has no date, so nothing checks that a
-  period starts where the last one ended. If days are skipped or run twice, a month to date may not
-  be the month's bill: after a skipped 1st, it still includes the earlier month's.
+- The carry or position that you pass in is taken on trust. Nothing checks that a position is the
+  loan's latest, so if you run a period again, discard the earlier run's lines.
+- A carry has no date, so `accrue` and `accrue_on` don't check that a period starts where the last
+  one ended. Nor does a statement from a position with no date. If days are then skipped or run
+  twice, a month to date may not be the month's bill.
 - The first two lists are for a calendar that's a plain function of the date. For one that reads
   from a port, rely on the third.
-- Five rules are proved only for a calendar that can't fail: those on splitting, left-out days,
-  signs, a month's sum and a statement's match with `accrue`.
+- Six rules are proved only for a calendar that can't fail: those on splitting, left-out days,
+  signs, a month's sum, a statement's match with `accrue`, and days skipped or accrued twice.
 - A calendar should fail with a type of its own. The proofs don't cover one that fails with the
   call's own `Refusal` or `StatementRefusal`, which would look like a refusal.
 - The proofs assume the claims of Stet's standard library, such as those on dates, u128 and JSON.
@@ -227,9 +267,11 @@ The package's own code never panics, and always finishes if your calendar does.
   compared with a plain version that has integers of any size.
 - That a statement is refused as `:too_large` only when something is too large. Random statements
   and their refusals are compared with a plain version that has integers of any size.
-- That a new position has nothing carried, waiting or accrued, and that JSON is rejected if a
-  required field is missing, or any is out of range.
-- That a position which was saved before there was a month to date opens, with none for it.
+- That a new position has no date, and nothing carried, waiting or accrued, and that JSON is
+  rejected if a required field is missing, or any is out of range.
+- That a position which was saved before there was a date or a month to date opens, with none for
+  what it lacks, from JSON or a binary record.
+- That a program which leaves out any of a position's 14 parts doesn't compile.
 
 Scripts also run the longest period, of 3.65 million days, in a built program. A statement with a
 mark on each day takes about 10 ms for a century, and about a second and 1.1 GB for that period.
