@@ -340,6 +340,7 @@ pub proof fn no_day_is_skipped_or_accrued_twice(
 
   if statement(opening, first_changes, first, calendar) returns early
       and statement(early.closing, second_changes, second, calendar) returns late {
+    // The first closed with its end as the date, and the second would be refused on any other.
     prove second.start == first.end
     has_a_line_for_each_day(early.lines, opening, first_changes, first)
     has_a_line_for_each_day(late.lines, early.closing, second_changes, second)

@@ -74,10 +74,6 @@ proof fn a_part_follows_on(
   claim position_after(lines, days, opening).may_start_on(middle)
 
   time.epoch_day_round_trip(period.start)
-  time.epoch_day_round_trip(middle)
-  if days > 0 {
-    prove epoch_day(lines[days - 1].date) == epoch_day(middle) - 1
-  }
 }
 
 proof fn lines_split(
@@ -116,7 +112,6 @@ proof fn has_a_line_for_each_day(
   claim every at, line in lines { epoch_day(line.date) == epoch_day(period.start) + at }
 
   time.epoch_day_round_trip(period.start)
-  time.epoch_day_round_trip(period.end)
 }
 
 // A new month begins on each 1st, and on no other day.
