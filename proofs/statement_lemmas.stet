@@ -145,6 +145,8 @@ proof fn month_adds_up(
   time.epoch_day_round_trip(period.start)
   prove line.follows(position_after(lines, at, opening), changes)
   if line.date.day == 1 {
+    // The earlier lines have earlier dates. Without this, the proof needs a long search.
+    has_a_line_for_each_day(lines, opening, changes, period)
     nothing_before_the_first(lines[..at], line.date, side)
   } else if at > 0 {
     month_of_next_day(lines[at - 1].date, line.date)
