@@ -1,14 +1,7 @@
 // Statements of loans that are marked, re-rated, lent and returned.
-import accrual { Action, Change, Period, Position, Statement, Terms, statement }
-import json
+import accrual { Change, Period, Position, Terms }
 import ./helpers {
-  amounts, between, date, is_business_day, leg, loan_a, months_to_date, postings, totals,
-}
-
-fn on(day: Str, action: Action) -> Change { Change { date: date(day), action } }
-
-fn statement_of(terms: Terms, changes: [Change], period: Period) -> Statement {
-  statement(Position.new(terms), changes, period, is_business_day)
+  amounts, between, date, leg, loan_a, months_to_date, new_loan, on, postings, statement_of, totals,
 }
 
 const week = between("2027-01-07", "2027-01-13")
@@ -22,7 +15,7 @@ const week_of_changes: List<Change> = [
 ]
 
 test "each change counts from its date, wherever it's listed" {
-  days = statement_of(loan_a, week_of_changes, week)
+  days = statement_of(new_loan, week, week_of_changes)
   marked = Terms { ..loan_a, price: 19_010 }
   returned = Terms { ..marked, quantity: 15_000, fee_rate: 150 }
   last = Terms { ..returned, rebate_rate: -50 }
@@ -62,47 +55,46 @@ test "each change counts from its date, wherever it's listed" {
 test "a statement can be split on a weekend, with its position saved in between" {
   sunday = date("2027-01-10")
   early_changes = week_of_changes.filter(change => change.date < sunday)
-  early = statement_of(loan_a, early_changes, Period { ..week, end: sunday })
+  early = statement_of(new_loan, Period { ..week, end: sunday }, early_changes)
   expect totals(early) == (14_777, 170_885)
   expect early.closing.fee == leg("11/32", 4951, 14_777)
   expect early.closing.rebate == leg("5/12", 57_257, 170_885)
 
-  restored = json.decode<Position>(json.encode(early.closing))
   late_changes = week_of_changes.filter(change => change.date >= sunday)
-  late = statement(restored, late_changes, Period { ..week, start: sunday }, is_business_day)
+  late = statement_of(early.closing, Period { ..week, start: sunday }, late_changes)
   expect totals(late) == (28_713, 87_570)
 
-  whole = statement_of(loan_a, week_of_changes, week)
+  whole = statement_of(new_loan, week, week_of_changes)
   expect early.lines + late.lines == whole.lines and late.closing == whole.closing
 }
 
 test "changes of the same date apply in the order listed" {
   lend = on("2027-01-08", :lend_shares(5000))
   give_back = on("2027-01-08", :return_shares(28_000))
-  day = statement_of(loan_a, [lend, give_back], friday)
+  day = statement_of(new_loan, friday, [lend, give_back])
   expect day.closing.terms.quantity == 2000 and postings(day) == [(390, 4509)]
-  expect statement_of(loan_a, [give_back, lend], friday) fails :returns_too_many(0)
+  expect statement_of(new_loan, friday, [give_back, lend]) fails :returns_too_many(0)
 }
 
 test "a refusal names a change by its place in the list, and not by its turn" {
   changes = [on("2027-01-12", :return_shares(15_001))] + week_of_changes
-  expect statement_of(loan_a, changes, week) fails :returns_too_many(0)
-  expect statement_of(loan_a, changes.reversed(), week) fails :returns_too_many(4)
+  expect statement_of(new_loan, week, changes) fails :returns_too_many(0)
+  expect statement_of(new_loan, week, changes.reversed()) fails :returns_too_many(4)
 }
 
 test "a change that's dated outside the period is refused" {
   outside = on(each("2027-01-07", "2027-01-09"), :set_price(19_010))
   inside = on("2027-01-08", :set_price(19_010))
-  expect statement_of(loan_a, [outside], friday) fails :outside_period(0)
-  expect statement_of(loan_a, [inside, outside], friday) fails :outside_period(1)
-  expect statement_of(loan_a, [inside], between("2027-01-08", "2027-01-08")) fails :outside_period(
-    0
-  )
+  expect statement_of(new_loan, friday, [outside]) fails :outside_period(0)
+  expect statement_of(new_loan, friday, [inside, outside]) fails :outside_period(1)
+
+  empty = between("2027-01-08", "2027-01-08")
+  expect statement_of(new_loan, empty, [inside]) fails :outside_period(0)
 }
 
 test "a loan that's wholly returned earns nothing, keeps its carries, and may be lent again" {
   all_back = on("2027-01-10", :return_shares(25_000))
-  days = statement_of(loan_a, [all_back], between("2027-01-08", "2027-01-12"))
+  days = statement_of(new_loan, between("2027-01-08", "2027-01-12"), [all_back])
   expect amounts(days) == [(4876, 56_371), (4876, 56_372), (0, 0), (0, 0)]
   expect postings(days) == [(4876, 56_371), (0, 0), (0, 0), (4876, 56_372)]
   expect days.closing == Position {
@@ -113,7 +105,7 @@ test "a loan that's wholly returned earns nothing, keeps its carries, and may be
   }
 
   again = on("2027-01-12", :lend_shares(25_000))
-  tuesday = statement(days.closing, [again], between("2027-01-12", "2027-01-13"), is_business_day)
+  tuesday = statement_of(days.closing, between("2027-01-12", "2027-01-13"), [again])
   expect tuesday.closing == Position {
     terms: loan_a,
     fee: leg("29/32", 0, 14_628),
@@ -123,34 +115,34 @@ test "a loan that's wholly returned earns nothing, keeps its carries, and may be
 }
 
 test "products of opposite signs add up toward the 128 bits, and don't cancel" {
-  huge = Terms {
+  huge = Position.new(Terms {
     ..loan_a,
     quantity: 1_000_000_000_000,
     price: 1_000_000,
     fee_rate: 3_600_000,
     margin: 0,
-  }
+  })
 
   changes = [on("2027-01-05", :set_fee_rate(-3_600_000))]
-  days = statement_of(huge, changes, between("2027-01-04", "2027-01-06"))
+  days = statement_of(huge, between("2027-01-04", "2027-01-06"), changes)
   expect amounts(days) == [(1_000_000_000_000_000_000, 0), (-1_000_000_000_000_000_000, 0)]
   expect totals(days) == (0, 0)
-  expect statement_of(huge, changes, between("2027-01-04", "2027-01-07")) fails :too_large
+  expect statement_of(huge, between("2027-01-04", "2027-01-07"), changes) fails :too_large
 }
 
 test "a quantity may fill 64 bits, and may not pass them even for a moment" {
-  free = Terms { ..loan_a, price: 0 }
+  free = Position.new(Terms { ..loan_a, price: 0 })
   fill = on("2027-01-08", :lend_shares(Int.max_value() - 25_000))
-  expect statement_of(free, [fill], friday).closing.terms.quantity == Int.max_value()
+  expect statement_of(free, friday, [fill]).closing.terms.quantity == Int.max_value()
 
   changes = [fill, on("2027-01-08", :lend_shares(1)), on("2027-01-08", :return_shares(1))]
-  expect statement_of(free, changes, friday) fails :too_large
+  expect statement_of(free, friday, changes) fails :too_large
 }
 
 test "only a day's last price is turned into cash" {
-  terms = Terms { ..loan_a, margin: 105 }
+  opening = Position.new(Terms { ..loan_a, margin: 105 })
   slip = on("2027-01-08", :set_price(9_000_000_000_000))
   mended = on("2027-01-08", :set_price(18_725))
-  expect statement_of(terms, [slip, mended], friday) == statement_of(terms, [], friday)
-  expect statement_of(terms, [mended, slip], friday) fails :too_large
+  expect statement_of(opening, friday, [slip, mended]) == statement_of(opening, friday)
+  expect statement_of(opening, friday, [mended, slip]) fails :too_large
 }

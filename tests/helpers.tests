@@ -1,5 +1,6 @@
 // What the tests of positions and statements share.
-import accrual { Carry, Leg, Period, Statement, Terms }
+import accrual { Action, Carry, Change, Leg, Period, Position, Statement, Terms }
+import json
 import time { Date }
 
 pub const loan_a = Terms {
@@ -12,6 +13,8 @@ pub const loan_a = Terms {
   step: 100,
 }
 
+pub const new_loan = Position.new(loan_a)
+
 pub fn carry(text: Str) -> Carry { Carry.read(text) else panic("{text} isn't a carry") }
 
 pub fn leg(carried: Str, waiting: Int, month_to_date: Int = 0) -> Leg {
@@ -22,7 +25,20 @@ pub fn date(text: Str) -> Date { Date.parse(text) else panic("{text} isn't a dat
 
 pub fn between(start: Str, end: Str) -> Period { Period { start: date(start), end: date(end) } }
 
-pub fn is_business_day(day: Date) -> Bool { day.weekday() <= 5 and day != date("2027-01-01") }
+pub fn on(day: Str, action: Action) -> Change { Change { date: date(day), action } }
+
+fn is_business_day(day: Date) -> Bool { day.weekday() <= 5 and day != date("2027-01-01") }
+
+// The opening position is saved and restored first, as it would be between a back office's runs.
+pub fn statement_of(opening: Position, period: Period, changes: [Change] = []) -> Statement {
+  restored = json.decode<Position>(json.encode(opening))
+  accrual.statement(restored, changes, period, is_business_day)
+}
+
+// Where loan A stands after the first 15 days of 2027.
+pub fn mid_january() -> Position {
+  statement_of(new_loan, between("2027-01-01", "2027-01-16")).closing
+}
 
 // These four give pairs of a fee and a rebate.
 pub fn totals(statement: Statement) -> (Int, Int) { (statement.fee_total, statement.rebate_total) }

@@ -1,18 +1,14 @@
 // What each leg has accrued in a line's calendar month.
-import accrual { Change, DayCount, Leg, Period, Position, Statement, Terms, statement }
+import accrual { DayCount, Leg, Period, Position, Terms }
 import json
 import ./helpers {
-  amounts, between, date, is_business_day, loan_a, months_to_date, postings, shown_on, totals,
-}
-
-fn statement_of(opening: Position, period: Period) -> Statement {
-  statement(opening, [], period, is_business_day)
+  amounts, between, loan_a, months_to_date, new_loan, on, postings, shown_on, statement_of, totals,
 }
 
 const january = between("2027-01-01", "2027-02-01")
 
 test "it counts closed days, and what's still waiting" {
-  days = statement_of(Position.new(loan_a), january)
+  days = statement_of(new_loan, january)
   expect shown_on(days, "2027-01-01") == (4876, 56_371)
   expect shown_on(days, "2027-01-02") == (9752, 112_743)
   expect shown_on(days, "2027-01-04") == (19_505, 225_486)
@@ -22,7 +18,7 @@ test "it counts closed days, and what's still waiting" {
 }
 
 test "it leaves out last month's amounts that are posted in this one" {
-  opening = statement_of(Position.new(loan_a), january).closing
+  opening = statement_of(new_loan, january).closing
   february = statement_of(opening, between("2027-02-01", "2027-03-01"))
   expect postings(february)[0] == (14_629, 169_114)
   expect shown_on(february, "2027-02-01") == (4876, 56_371)
@@ -30,9 +26,9 @@ test "it leaves out last month's amounts that are posted in this one" {
 }
 
 test "a loan that's wholly returned keeps its figures until the month ends" {
-  all_back = Change { date: date("2027-01-30"), action: :return_shares(25_000) }
+  all_back = on("2027-01-30", :return_shares(25_000))
   period = between("2027-01-28", "2027-02-02")
-  expect months_to_date(statement(Position.new(loan_a), [all_back], period, is_business_day))
+  expect months_to_date(statement_of(new_loan, period, [all_back]))
     == [(4876, 56_371), (9752, 112_743), (9752, 112_743), (9752, 112_743), (0, 0)]
 }
 
@@ -45,7 +41,7 @@ test "under 30/360, February's last day makes up its month, and March starts aga
 }
 
 test "the bills of thirteen months add up to the totals" {
-  days = statement_of(Position.new(loan_a), between("2027-01-01", "2028-02-01"))
+  days = statement_of(new_loan, between("2027-01-01", "2028-02-01"))
   expect shown_on(days, "2027-12-31") == (151_166, 1_747_517)
   expect shown_on(days, "2028-01-01") == (4876, 56_372)
   expect shown_on(days, "2028-01-31") == (151_165, 1_747_518)
@@ -99,7 +95,7 @@ test "a position that was saved without one shows none until the 1st, and books 
       + `"fee":{"carry":"73/96","waiting":0},"rebate":{"carry":"11/36","waiting":0}}`
   )
 
-  known = statement_of(Position.new(loan_a), between("2027-01-01", "2027-01-30")).closing
+  known = statement_of(new_loan, between("2027-01-01", "2027-01-30")).closing
   period = between("2027-01-30", "2027-02-03")
   (without, whole) = (statement_of(saved, period), statement_of(known, period))
   expect months_to_date(without) == [(none, none), (none, none), (4876, 56_371), (9752, 112_743)]
@@ -112,8 +108,7 @@ test "a statement can be split on any day around a month's end, with its positio
   period = between("2028-02-27", "2028-03-03")
   middle = each(period.start.through(period.end))
   early = statement_of(opening, Period { ..period, end: middle })
-  restored = json.decode<Position>(json.encode(early.closing))
-  late = statement_of(restored, Period { ..period, start: middle })
+  late = statement_of(early.closing, Period { ..period, start: middle })
 
   whole = statement_of(opening, period)
   expect early.lines + late.lines == whole.lines and late.closing == whole.closing

@@ -1,10 +1,6 @@
 // Statements of loans whose terms don't change.
-import accrual { Period, Position, Statement, StatementRefusal, Terms }
-import ./helpers { amounts, between, date, is_business_day, leg, loan_a, postings, totals }
-
-fn statement_of(opening: Position, period: Period) -> Statement {
-  accrual.statement(opening, [], period, is_business_day)
-}
+import accrual { Position, StatementRefusal, Terms }
+import ./helpers { amounts, between, date, leg, loan_a, new_loan, postings, statement_of, totals }
 
 test "closed days accrue, and the next business day posts them" {
   terms = Terms { ..loan_a, margin: 0 }
@@ -47,7 +43,7 @@ test "an empty period returns its opening position" {
 
 test "a period that ends before it starts is refused" {
   period = between("2027-01-05", "2027-01-04")
-  expect statement_of(Position.new(loan_a), period) fails :ends_before_start
+  expect statement_of(new_loan, period) fails :ends_before_start
 }
 
 test "cash per share that a price can't hold is refused, even with no shares out" {
