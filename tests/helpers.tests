@@ -15,9 +15,10 @@ pub const loan_a = Terms {
 
 pub const new_loan = Position.new(loan_a)
 
-pub fn carry(text: Str) -> Carry { Carry.read(text) else panic("{text} isn't a carry") }
+fn carry(text: Str) -> Carry { Carry.read(text) else panic("{text} isn't a carry") }
 
-pub fn leg(carried: Str, waiting: Int, month_to_date: Int = 0) -> Leg {
+// A month to date of none is one that isn't known.
+pub fn leg(carried: Str, waiting: Int, month_to_date: Int? = 0) -> Leg {
   Leg { carry: carry(carried), waiting, month_to_date }
 }
 

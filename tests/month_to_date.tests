@@ -1,8 +1,9 @@
 // What each leg has accrued in a line's calendar month.
-import accrual { DayCount, Leg, Period, Position, Terms }
+import accrual { DayCount, Period, Position, Terms }
 import json
 import ./helpers {
-  amounts, between, loan_a, months_to_date, new_loan, on, postings, shown_on, statement_of, totals,
+  amounts, between, leg, loan_a, months_to_date, new_loan, on, postings, shown_on, statement_of,
+  totals,
 }
 
 const january = between("2027-01-01", "2027-02-01")
@@ -55,13 +56,7 @@ test "the bills of thirteen months add up to the totals" {
 }
 
 fn having_accrued(terms: Terms, fee: Int?, rebate: Int?) -> Position {
-  new = Position.new(terms)
-  Position {
-    terms,
-    fee: Leg { ..new.fee, month_to_date: fee },
-    rebate: Leg { ..new.rebate, month_to_date: rebate },
-    date: none,
-  }
+  Position { terms, fee: leg("0", 0, fee), rebate: leg("0", 0, rebate), date: none }
 }
 
 test "negative amounts take it below zero" {

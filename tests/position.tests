@@ -1,9 +1,9 @@
-import accrual { BasisPoints, Leg, Position, Price, Terms }
+import accrual { BasisPoints, Position, Price, Terms }
 import json
-import ./helpers { carry, date, loan_a }
+import ./helpers { date, leg, loan_a }
 
 test "a new loan has nothing carried, waiting or accrued, and no date" {
-  nothing_yet = Leg { carry: carry("0"), waiting: 0, month_to_date: 0 }
+  nothing_yet = leg("0", 0, 0)
   expect Position.new(loan_a)
     == Position { terms: loan_a, fee: nothing_yet, rebate: nothing_yet, date: none }
 }
@@ -21,8 +21,8 @@ const saved_before_month_to_date = saved_terms
 test "a position is saved as JSON, and restored" {
   position = Position {
     terms: loan_a,
-    fee: Leg { carry: carry("11/32"), waiting: 4951, month_to_date: 14_777 },
-    rebate: Leg { carry: carry("-5/12"), waiting: -57_257, month_to_date: 0 },
+    fee: leg("11/32", 4951, 14_777),
+    rebate: leg("-5/12", -57_257, 0),
     date: date("2027-01-10"),
   }
 
@@ -33,8 +33,8 @@ test "a position is saved as JSON, and restored" {
 test "a position that was saved without a month to date opens, and doesn't make one up" {
   position = Position {
     terms: loan_a,
-    fee: Leg { carry: carry("11/32"), waiting: 4951, month_to_date: none },
-    rebate: Leg { carry: carry("-5/12"), waiting: -57_257, month_to_date: none },
+    fee: leg("11/32", 4951, none),
+    rebate: leg("-5/12", -57_257, none),
     date: none,
   }
 
@@ -51,12 +51,8 @@ test "numbers that a float would round are restored exactly" {
       price: Price.units(Int.max_value()),
       fee_rate: BasisPoints.units(Int.min_value()),
     },
-    fee: Leg {
-      carry: carry("1/{accrual.parts_per_unit}"),
-      waiting: Int.max_value(),
-      month_to_date: Int.min_value(),
-    },
-    rebate: Leg { carry: carry("0"), waiting: Int.min_value(), month_to_date: Int.max_value() },
+    fee: leg("1/{accrual.parts_per_unit}", Int.max_value(), Int.min_value()),
+    rebate: leg("0", Int.min_value(), Int.max_value()),
     date: none,
   }
 
