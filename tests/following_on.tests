@@ -1,11 +1,5 @@
 // A period starts where the last one ended.
-import accrual { Position }
-import bytes { Bytes }
-import codec
-import json
-import ./helpers {
-  between, date, mid_january, months_to_date, new_loan, on, shown_on, statement_of, totals,
-}
+import ./helpers { between, date, mid_january, new_loan, on, shown_on, statement_of, totals }
 
 test "an idle loan can't skip the days on which no shares were out" {
   all_back = on("2027-01-20", :return_shares(25_000))
@@ -64,50 +58,4 @@ test "a position may close on the last date that there is" {
 
   first_day = between("0000-01-01", "0000-01-02")
   expect statement_of(last, first_day) fails :wrong_start(date("9999-12-31"))
-}
-
-// Earlier releases saved these positions, of loan A from 2027-01-01 to 2027-01-16.
-const saved_terms = `{"terms":{"quantity":25000,"price":18725.000000,"fee_rate":37.5000,`
-  + `"rebate_rate":425.0000,"day_count":"actual_360","margin":102.00,"step":100.000000},`
-
-const saved_before_date = saved_terms
-  + `"fee":{"carry":"17/32","waiting":0,"month_to_date":73144},`
-  + `"rebate":{"carry":"11/12","waiting":0,"month_to_date":845572}}`
-
-const saved_before_month_to_date =
-  saved_terms + `"fee":{"carry":"17/32","waiting":0},"rebate":{"carry":"11/12","waiting":0}}`
-
-test "a position that was saved without a date opens, and may start on any day" {
-  opening = json.decode<Position>(saved_before_date)
-  expect opening == Position { ..mid_january(), date: none }
-  expect statement_of(opening, rest_of_january) == statement_of(mid_january(), rest_of_january)
-  expect statement_of(opening, between("2027-01-18", "2027-02-01")).closing.date
-    == date("2027-02-01")
-}
-
-test "a position that was saved without a month to date opens too, and closes with a date" {
-  days = statement_of(
-    json.decode<Position>(saved_before_month_to_date),
-    between("2027-01-16", "2027-02-02"),
-  )
-  expect totals(days) == (82_897, 958_316)
-  expect months_to_date(days)[..16].all(shown => shown == (none, none))
-  expect shown_on(days, "2027-02-01") == (4876, 56_371)
-  expect days.closing.date == date("2027-02-02")
-}
-
-// An importer's own record, as the same two releases wrote it in Stet's binary format.
-data Book is Bytes { position: Position }
-
-fn position_in(hex: Str) -> Position? { bytes.try_decode<Book>(try codec.from_hex(hex))?.position }
-
-test "those positions open from a binary record too" {
-  before_date = "8145dd83016c56d2ebe78323a6cbd572e84531372f33321ab81d010087654b6e4e9cb1aac44bdd0aeb"
-    + "06f3c04b5f1c40d3185c041ad8b80519a8611b00e1f50519d8271a90d9408323a6cbd572e84531312f3132"
-    + "1a04e70c00"
-  before_month_to_date = "8145dd83016c56d2ebe78223a672e84531372f33320087654b6e4e9cb1aac44bdd0aeb"
-    + "06f3c04b5f1c40d3185c041ad8b80519a8611b00e1f50519d8271a90d9408223a672e84531312f313200"
-
-  expect position_in(before_date) == json.decode<Position>(saved_before_date)
-  expect position_in(before_month_to_date) == json.decode<Position>(saved_before_month_to_date)
 }

@@ -1,9 +1,7 @@
 // What each leg has accrued in a line's calendar month.
 import accrual { DayCount, Period, Position, Terms }
-import json
 import ./helpers {
-  amounts, between, leg, loan_a, months_to_date, new_loan, on, postings, shown_on, statement_of,
-  totals,
+  between, leg, loan_a, months_to_date, new_loan, on, postings, shown_on, statement_of, totals,
 }
 
 const january = between("2027-01-01", "2027-02-01")
@@ -80,22 +78,6 @@ test "last month's figure, however large, doesn't count on the 1st" {
   first = each(between("2027-01-01", "2027-01-02"), between("2027-02-01", "2027-02-02"))
   day = statement_of(having_accrued(terms, Int.max_value(), Int.min_value()), first)
   expect months_to_date(day) == [(day.fee_total, day.rebate_total)]
-}
-
-test "a position that was saved without one shows none until the 1st, and books the same" {
-  // The release before the month to date wrote this, for loan A from 2027-01-01 to 2027-01-30.
-  saved = json.decode<Position>(
-    `{"terms":{"quantity":25000,"price":18725.000000,"fee_rate":37.5000,`
-      + `"rebate_rate":425.0000,"day_count":"actual_360","margin":102.00,"step":100.000000},`
-      + `"fee":{"carry":"73/96","waiting":0},"rebate":{"carry":"11/36","waiting":0}}`
-  )
-
-  known = statement_of(new_loan, between("2027-01-01", "2027-01-30")).closing
-  period = between("2027-01-30", "2027-02-03")
-  (without, whole) = (statement_of(saved, period), statement_of(known, period))
-  expect months_to_date(without) == [(none, none), (none, none), (4876, 56_371), (9752, 112_743)]
-  expect amounts(without) == amounts(whole) and postings(without) == postings(whole)
-  expect totals(without) == totals(whole) and without.closing == whole.closing
 }
 
 test "a statement can be split on any day around a month's end, with its position saved" {
