@@ -1,6 +1,5 @@
-fn date(text: Str) -> Date { Date.parse(text) else panic("{text} isn't a date") }
-
-fn between(start: Str, end: Str) -> Period { Period { start: date(start), end: date(end) } }
+// The plain calls, `accrue` and `accrue_on`. tests/helpers.tests says where other tests go.
+import ./tests/helpers { between }
 
 fn Accrual.amounts(self) -> List<Int> { @bookings.map(booking => booking.amount) }
 
@@ -166,25 +165,6 @@ test "a calendar's failure comes before a period that's too large, but after suc
     Carry.zero(),
     is_open_in_2027,
   ) fails :too_large
-}
-
-port Exchange {
-  is_open(day: Date) readonly -> Bool
-}
-
-type FakeExchange { holiday: Date }
-
-FakeExchange is Exchange {
-  fn is_open(self, day: Date) -> Bool { day != @holiday }
-}
-
-with Exchange = FakeExchange { holiday: date("2027-01-18") }
-
-test "a calendar behind a port is asked once about each day, in order" {
-  period = between("2027-01-17", "2027-01-20")
-  accrued = accrue_on(million, period, Carry.zero(), day => Exchange.is_open(day))
-  expect accrued.amounts() == [2777, 0, 2778]
-  expect Exchange.is_open.calls.map(call => call.args.day.day) == [17, 18, 19]
 }
 
 test "splitting a period anywhere gives the same bookings" {

@@ -1,4 +1,15 @@
-// What the tests of positions and statements share.
+// What the tests share. A new test belongs in the first of these files that fits it:
+// - calendar.tests, for how either kind of call asks a calendar that's behind a port.
+// - position.tests, for a new or saved position, including one that an earlier version wrote.
+// - following_on.tests, for the date on which a statement may start.
+// - month_to_date.tests, for the month to date.
+// - changes.tests, for marks, re-rates, and shares that are lent or returned.
+// - statement.tests, for a statement's amounts, postings and limits, on terms that don't change.
+// - carry_text.tests and input.tests, for reading a carry or a loan from text.
+// - ../accrual.tests, for anything else about `accrue` or `accrue_on`.
+//
+// A new rule also goes in model.tests or statement_model.tests, which try random loans against
+// plain versions. A module in src has its tests beside it, and test/ has the scripts.
 import accrual { Action, Carry, Change, Leg, Period, Position, Statement, Terms }
 import json
 import time { Date }
