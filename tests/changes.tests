@@ -76,6 +76,19 @@ test "changes of the same date apply in the order listed" {
   expect statement_of(new_loan, friday, [give_back, lend]) fails :returns_too_many(0)
 }
 
+test "lending or returning 0 shares changes nothing" {
+  nothing = [on("2027-01-08", :lend_shares(0)), on("2027-01-08", :return_shares(0))]
+  expect statement_of(new_loan, friday, nothing) == statement_of(new_loan, friday)
+}
+
+test "a loan with no shares out may return 0, and no more" {
+  idle = Position.new(Terms { ..loan_a, quantity: 0 })
+  expect amounts(statement_of(idle, friday, [on("2027-01-08", :return_shares(0))])) == [(0, 0)]
+
+  one_back = on("2027-01-08", :return_shares(1))
+  expect statement_of(idle, friday, [one_back]) fails :returns_too_many(0)
+}
+
 test "a refusal names a change by its place in the list, and not by its turn" {
   changes = [on("2027-01-12", :return_shares(15_001))] + week_of_changes
   expect statement_of(new_loan, week, changes) fails :returns_too_many(0)

@@ -1,7 +1,8 @@
 // What each leg has accrued in a line's calendar month.
 import accrual { DayCount, Period, Position, Terms }
 import ./helpers {
-  between, leg, loan_a, months_to_date, new_loan, on, postings, shown_on, statement_of, totals,
+  amounts, between, date, leg, loan_a, mid_january, months_to_date, new_loan, on, postings,
+  shown_on, statement_of, totals,
 }
 
 const january = between("2027-01-01", "2027-02-01")
@@ -61,6 +62,17 @@ test "negative amounts take it below zero" {
   opening = having_accrued(Terms { ..loan_a, fee_rate: -37.5, rebate_rate: -425 }, 5000, 0)
   expect months_to_date(statement_of(opening, between("2027-01-07", "2027-01-09")))
     == [(124, -56_371), (-4752, -112_743)]
+}
+
+test "one leg's may be known while the other's isn't" {
+  days = statement_of(having_accrued(loan_a, none, 1000), between("2027-03-30", "2027-04-02"))
+  expect months_to_date(days) == [(none, 57_371), (none, 113_743), (4876, 56_371)]
+}
+
+test "a 1st that's skipped by a position with no date doesn't restart it" {
+  day = statement_of(Position { ..mid_january(), date: none }, between("2027-02-02", "2027-02-03"))
+  expect amounts(day) == [(4876, 56_372)] and months_to_date(day) == [(78_020, 901_944)]
+  expect day.closing.date == date("2027-02-03")
 }
 
 test "it may fill 64 bits, and no more" {

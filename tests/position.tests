@@ -70,6 +70,26 @@ test "JSON with a field that's missing, out of range or too fine is rejected" {
   expect json.decode<Position>(saved.replace(good, bad)) fails json.Error { .. }
 }
 
+// Reads the JSON of `mid_january()`, with one piece of it replaced.
+fn reread(good: Str, bad: Str) -> Position {
+  json.decode<Position>(json.encode(mid_january()).replace(good, bad))
+}
+
+test "a date that's null or misspelled reads as none" {
+  (good, bad) = each((`"2027-01-16"`, "null"), (`"date"`, `"dat"`))
+  expect reread(good, bad) == Position { ..mid_january(), date: none }
+}
+
+test "a month to date that's null or misspelled reads as none" {
+  bad = each(`"month_to_date":null`, `"month_to_dat":73144`)
+  expect reread(`"month_to_date":73144`, bad)
+    == Position { ..mid_january(), fee: leg("17/32", 0, none) }
+}
+
+test "a date in any other form is rejected" {
+  expect reread(`"2027-01-16"`, each(`"2027-1-16"`, "20270116")) fails json.Error { .. }
+}
+
 // Version 1 of a position had no month to date and no date. Version 2 added the month to date, and
 // today's adds the date. This is `saved`, in version 1's form.
 const saved_as_version_1 = saved_terms

@@ -1,6 +1,8 @@
 // Statements of loans whose terms don't change.
 import accrual { Position, StatementRefusal, Terms }
-import ./helpers { amounts, between, date, leg, loan_a, new_loan, postings, statement_of, totals }
+import ./helpers {
+  amounts, between, date, leg, loan_a, months_to_date, new_loan, postings, statement_of, totals,
+}
 
 test "closed days accrue, and the next business day posts them" {
   terms = Terms { ..loan_a, margin: 0 }
@@ -21,6 +23,27 @@ test "under 30/360, the weekend after an open 30th still earns" {
   days = statement_of(opening, between("2026-01-30", "2026-02-03"))
   expect amounts(days) == [(0, 0), (4876, 56_371), (4876, 56_372), (4876, 56_371)]
   expect postings(days) == [(0, 0), (0, 0), (0, 0), (14_628, 169_114)]
+}
+
+test "under actual/actual, the days of a leap year earn less" {
+  opening = Position.new(Terms { ..loan_a, day_count: :actual_actual })
+  days = statement_of(opening, between("2027-12-30", "2028-01-04"))
+  expect amounts(days)
+    == [(4809, 55_599), (4810, 55_599), (4796, 55_448), (4796, 55_447), (4797, 55_447)]
+  expect months_to_date(days)[1] == (9619, 111_198)
+  expect postings(days)[4] == (14_389, 166_342) and months_to_date(days)[4] == (14_389, 166_342)
+  expect days.closing.fee == leg("3383/35624", 0, 14_389)
+  expect days.closing.rebate == leg("3755/4453", 0, 166_342)
+}
+
+test "a month with no business day posts nothing, and it all waits for the next month" {
+  february = accrual.statement(new_loan, [], between("2027-02-01", "2027-03-01"), _ => false)
+  expect postings(february).all(posted => posted == (0, 0))
+  expect (february.closing.fee.waiting, february.closing.rebate.waiting) == (136_536, 1_578_402)
+
+  first = statement_of(february.closing, between("2027-03-01", "2027-03-02"))
+  expect amounts(first) == [(4876, 56_372)] and months_to_date(first) == [(4876, 56_372)]
+  expect postings(first) == [(141_412, 1_634_774)]
 }
 
 test "what was waiting is posted on the first business day, but isn't in the totals" {
@@ -74,6 +97,24 @@ test "each leg has 128 bits of its own, and closed days count toward them" {
 
   one = each(Terms { ..both, fee_rate: 0 }, Terms { ..both, rebate_rate: 0 })
   expect statement_of(Position.new(one), between("2027-01-08", "2027-01-11")) fails :too_large
+}
+
+test "a period that's too large may still be run in shorter pieces" {
+  huge = Position.new(Terms {
+    ..loan_a,
+    quantity: 1_000_000_000_000,
+    price: 1_000_000,
+    fee_rate: 3_600_000,
+    rebate_rate: 0,
+    margin: 0,
+  })
+
+  expect statement_of(huge, between("2027-01-04", "2027-01-07")) fails :too_large
+
+  early = statement_of(huge, between("2027-01-04", "2027-01-06"))
+  late = statement_of(early.closing, between("2027-01-06", "2027-01-07"))
+  expect (early.fee_total, late.fee_total) == (2_000_000_000_000_000_000, 1_000_000_000_000_000_000)
+  expect months_to_date(late) == [(3_000_000_000_000_000_000, 0)]
 }
 
 test "a refusal says why" {
