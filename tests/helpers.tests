@@ -8,8 +8,8 @@
 // - carry_text.tests and input.tests, for reading a carry or a loan from text.
 // - ../accrual.tests, for anything else about `accrue` or `accrue_on`.
 //
-// A new rule also goes in model.tests or statement_model.tests, which try random loans against
-// plain versions. A module in src has its tests beside it, and test/ has the scripts.
+// A new rule also goes in accrual_model.tests or statement_model.tests, which try random loans
+// against models. A module in src has its tests beside it, and test/ has the scripts.
 import accrual { Action, Carry, Change, Leg, Period, Position, Statement, Terms }
 import json
 import time { Date }

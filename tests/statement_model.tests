@@ -7,7 +7,7 @@ import accrual {
 import big { Integer }
 import random { Rng }
 import time { Date }
-import ./model { is_too_large, one_unit, whole_units, year_numerator }
+import ./model_arithmetic { is_too_large, numerator_of, one_unit, whole_units, year_numerator }
 
 data Case { opening: Position, changes: List<Change>, period: Period, holidays: List<Date> }
 
@@ -63,8 +63,7 @@ fn PlainLeg.book(edit self, date: Date, product: Integer, is_business_day: Bool)
   @products = @products.add(product.abs())
   if is_too_large(@products) { fail StatementRefusal.too_large }
 
-  // The package's denominator is 30 times smaller than the model's.
-  due = product.add(Integer.from_i128(@leg.carry.parts).mul_int(30))
+  due = product.add(numerator_of(@leg.carry))
   amount = whole_units(due)
   carry = Carry.read("{due.sub(one_unit().mul_int(amount))}/{one_unit()}") else panic("it's exact")
   unposted = in_64_bits(Integer.from_int(@leg.waiting).add(Integer.from_int(amount)))
