@@ -1,6 +1,6 @@
 import system { FakeLog, FakeStdout }
 
-test "the demo prints its three statements" {
+test "the demo prints its three accruals" {
   var stdout = FakeStdout.new()
   code = with Console = edit stdout, Log = FakeLog.new() { main() }
   expect code == 0
