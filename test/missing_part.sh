@@ -2,6 +2,7 @@
 # A program that builds a position has to give every part, since a default would quietly replace
 # what the loan had. This leaves each part out of nightly.stet in turn, and none may compile.
 # That program passes only if its parts make up the whole position, so a new one belongs there too.
+# The patterns below depend on its layout, as the comment at its top explains.
 set -eu
 
 mkdir -p tmp

@@ -1,5 +1,13 @@
 // Runs a loan a day at a time, as a program would that keeps its position in a table's columns.
-// missing_part.sh leaves parts out of this program.
+//
+// missing_part.sh edits copies of this file with sed, to leave out each part in turn. So keep it
+// laid out like this:
+// - `data Row {` and its closing brace are each a whole line, with no indent. Between them, each
+//   column has a line of its own.
+// - `position_of` reads each column on a line of its own, which is just `field: row.column,`. No
+//   other line ends that way, and no comment follows the comma.
+// - The names of those columns and fields have only lowercase letters and underscores.
+// - The package is imported by its name, and nothing by a path, since the copies are in tmp/.
 import accrual {
   BasisPoints, Carry, DayCount, Leg, Margin, Period, Position, Price, Quantity, Step, Terms,
 }
