@@ -7,7 +7,8 @@ must not panic
 must terminate
 
 part proofs/statement
-part src/changes, src/definitions, src/position, src/statement, src/statement_definitions
+part src/books, src/changes, src/position, src/statement, src/statement_types
+part src/definitions, src/statement_definitions
 
 import json { Json }
 import time { Date, date_of_epoch_day, epoch_day }
