@@ -95,20 +95,25 @@ spec fn StatementRefusal.applies_on(self, date: Date, quantity: Int, changes: [C
 
 spec fn fits_64_bits(n: Int) -> Bool { Int.min_value() <= n <= Int.max_value() }
 
-spec fn Ledger.has_room_for(self, product: Int) -> Bool {
+// What the leg has booked and carried is less than a unit beyond what its products come to.
+spec fn Tally.is_bounded(self, leg: Leg) -> Bool {
+  -@products.value() - parts_per_unit
+    < @total * parts_per_unit + leg.carry.parts
+    < @products.value() + parts_per_unit
+}
+
+spec fn Tally.has_room_for(self, product: Int) -> Bool {
   fits_128_bits(@products.value() + product.abs())
 }
 
-spec fn Ledger.has_taken(self, entry: Entry, product: Int, before: Ledger) -> Bool {
-  @leg == entry.leg()
-    and @total == before.total + entry.amount
-    and entry.posted + entry.waiting == before.leg.waiting + entry.amount
+spec fn Tally.has_added(self, entry: Entry, product: Int, before: Tally) -> Bool {
+  @total == before.total + entry.amount
     and @products.value() == before.products.value() + product.abs()
 }
 
-// The books hold all of this position but its date.
-spec fn Books.is_at(self, position: Position) -> Bool {
-  @terms == position.terms and @fees.leg == position.fee and @rebates.leg == position.rebate
+// The entry leaves its leg at `after`, and loses nothing that was waiting.
+spec fn Entry.leads_to(self, after: Leg, before: Leg) -> Bool {
+  after == @leg() and @posted + @waiting == before.waiting + @amount
 }
 
 // The line may be the next in these books.
@@ -121,19 +126,20 @@ spec fn Books.can_take(
 ) -> Bool {
   line.date == date
     and line.is_business_day == is_business_day
-    and line.follows(@position(date), changes)
-    and @fees.has_room_for(line.fee_product())
-    and @rebates.has_room_for(line.rebate_product())
+    and line.follows(@position, changes)
+    and @fee_tally.has_room_for(line.fee_product())
+    and @rebate_tally.has_room_for(line.rebate_product())
 }
 
 spec fn Books.adds_up(self, lines: [Line], opening: Position) -> Bool {
-  @fees.total == lines.sum(line => line.fee.amount)
-    and @rebates.total == lines.sum(line => line.rebate.amount)
-    and @fees.products.value() == lines.sum(line => line.fee_product().abs())
-    and @rebates.products.value() == lines.sum(line => line.rebate_product().abs())
-    and opening.fee.waiting + @fees.total == lines.sum(line => line.fee.posted) + @fees.leg.waiting
-    and opening.rebate.waiting + @rebates.total
-      == lines.sum(line => line.rebate.posted) + @rebates.leg.waiting
+  @fee_tally.total == lines.sum(line => line.fee.amount)
+    and @rebate_tally.total == lines.sum(line => line.rebate.amount)
+    and @fee_tally.products.value() == lines.sum(line => line.fee_product().abs())
+    and @rebate_tally.products.value() == lines.sum(line => line.rebate_product().abs())
+    and opening.fee.waiting + @fee_tally.total
+      == lines.sum(line => line.fee.posted) + @position.fee.waiting
+    and opening.rebate.waiting + @rebate_tally.total
+      == lines.sum(line => line.rebate.posted) + @position.rebate.waiting
 }
 
 // The line that's wanted next follows from the lines so far, and its products fit with theirs.

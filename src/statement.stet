@@ -75,14 +75,14 @@ fn draw_up(opening: Position, changes: [Change], period: Period, business_days: 
 
   first = period.start.day_number()
   by_day = changes_by_day(changes, period)
-  var lines = List<Line>(), books = Books.new(opening)
+  var lines = List<Line>(), books = Books.new(opening), date = period.start
   for at, is_business_day in business_days {
     invariant lines.size == at and shows_answers(lines, business_days)
     invariant is_drawn_day_by_day(lines, opening, changes, period.start)
     invariant every line in lines { posts_only_when_open(line) }
-    invariant books.is_at(position_after(lines, at, opening))
-    invariant books.terms.quantity
-      == quantity_before(date_of_epoch_day(first + at), opening, changes)
+    invariant books.position == position_after(lines, at, opening)
+    invariant date == date_of_epoch_day(first + at)
+    invariant books.position.terms.quantity == quantity_before(date, opening, changes)
     invariant books.adds_up(lines, opening)
     invariant every wanted: [Line] {
       if are_lines_for(wanted, opening, changes, period) and shows_answers(wanted, business_days) {
@@ -90,7 +90,7 @@ fn draw_up(opening: Position, changes: [Change], period: Period, business_days: 
       }
     }
 
-    date = Date.from_day_number(first + at)
+    next_date = Date.from_day_number(first + at + 1)
     prove every wanted: [Line] {
       if are_lines_for(wanted, opening, changes, period) and shows_answers(wanted, business_days) {
         books.can_take(wanted[at], changes, date, is_business_day)
@@ -99,18 +99,14 @@ fn draw_up(opening: Position, changes: [Change], period: Period, business_days: 
       next_line_is_wanted(wanted, lines, opening, changes, period)
     }
 
-    proof one_more_day(date, opening, changes, date_of_epoch_day(first + at + 1))
-    line = books.book_day(date, is_business_day, by_day[at], proof_only(changes))
+    proof one_more_day(date, opening, changes, next_date)
+    line = books.book_day(date, next_date, is_business_day, by_day[at], proof_only(changes))
     proof one_more_line(lines, line, opening, changes, period.start)
     lines.push(line)
+    date = next_date
   }
 
-  (fee_total, rebate_total) = (books.fees.total, books.rebates.total)
-  Statement {
-    lines,
-    fee_total,
-    rebate_total,
-    net: fee_total - rebate_total,
-    closing: if lines.is_empty() { opening } else { books.position(period.end) },
-  }
+  (fee_total, rebate_total) = (books.fee_tally.total, books.rebate_tally.total)
+  net = fee_total - rebate_total
+  Statement { lines, fee_total, rebate_total, net, closing: books.position }
 }
