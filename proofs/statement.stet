@@ -86,6 +86,55 @@ spec fn shows_answers(lines: [Line], business_days: [Bool]) -> Bool {
   every at, line in lines { business_days.get(at) == line.is_business_day }
 }
 
+// These lines meet every rule of a statement, and show these business days.
+spec fn are_wanted(
+  lines: [Line],
+  opening: Position,
+  changes: [Change],
+  period: Period,
+  business_days: [Bool],
+) -> Bool {
+  are_lines_for(lines, opening, changes, period) and shows_answers(lines, business_days)
+}
+
+// All that `statement` needs to know of a statement that `draw_up` gives it.
+spec fn is_statement_for(
+  drawn: Statement,
+  opening: Position,
+  changes: [Change],
+  period: Period,
+  business_days: [Bool],
+) -> Bool {
+  are_wanted(drawn.lines, opening, changes, period, business_days)
+    and drawn.closing == position_after(drawn.lines, drawn.lines.size, opening)
+    and drawn.closing.terms.quantity == opening.terms.quantity + changes.sum(shares_added)
+    and accounts_for_every_unit(drawn, opening)
+}
+
+// What holds between two days in `draw_up`. The lines so far meet the rules, the books agree with
+// them, and any lines that meet the rules for the whole period begin with them.
+spec fn is_drawn_so_far(
+  lines: [Line],
+  books: Books,
+  opening: Position,
+  changes: [Change],
+  period: Period,
+  business_days: [Bool],
+) -> Bool {
+  date = date_of_epoch_day(epoch_day(period.start) + lines.size)
+  shows_answers(lines, business_days)
+    and is_drawn_day_by_day(lines, opening, changes, period.start)
+    and (every line in lines { posts_only_when_open(line) })
+    and books.position == position_after(lines, lines.size, opening)
+    and books.position.terms.quantity == quantity_before(date, opening, changes)
+    and books.adds_up(lines, opening)
+    and every wanted: [Line] {
+      if are_wanted(wanted, opening, changes, period, business_days) {
+        lines.size <= wanted.size and lines == wanted[..lines.size]
+      }
+    }
+}
+
 spec fn StatementRefusal.applies_on(self, date: Date, quantity: Int, changes: [Change]) -> Bool {
   self is :too_large
     or (self is :returns_too_many(index)
@@ -160,4 +209,36 @@ proof fn next_line_is_wanted(
   claim fits_128_bits(lines.sum(done => done.rebate_product().abs()) + line.rebate_product().abs())
 
   parts_fit(wanted, lines.size + 1)
+}
+
+// Before `draw_up` books a day, the books can take the line that's wanted, and the day's changes
+// lead to the next day's quantity.
+proof fn before_a_day(
+  lines: [Line],
+  books: Books,
+  opening: Position,
+  changes: [Change],
+  period: Period,
+  business_days: [Bool],
+) {
+  require lines.size < business_days.size
+  require business_days.size == epoch_day(period.end) - epoch_day(period.start)
+  require is_drawn_so_far(lines, books, opening, changes, period, business_days)
+
+  date = date_of_epoch_day(epoch_day(period.start) + lines.size)
+  next_date = date_of_epoch_day(epoch_day(period.start) + lines.size + 1)
+  claim every wanted: [Line] {
+    if are_wanted(wanted, opening, changes, period, business_days) {
+      books.can_take(wanted[lines.size], changes, date, business_days[lines.size])
+    }
+  } by {
+    next_line_is_wanted(wanted, lines, opening, changes, period)
+  }
+
+  claim quantity_before(next_date, opening, changes)
+    == quantity_before(date, opening, changes) + changes_on(changes, date).sum(shares_added)
+
+  time.epoch_day_round_trip(period.start)
+  time.epoch_day_round_trip(period.end)
+  one_more_day(date, opening, changes, next_date)
 }

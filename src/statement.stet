@@ -60,15 +60,11 @@ fn draw_up(opening: Position, changes: [Change], period: Period, business_days: 
   require business_days.size == period.end.day_number() - period.start.day_number()
   claim if fails refusal { refusal.applies(opening, changes, period) }
   claim if succeeds {
-    are_lines_for(result.lines, opening, changes, period)
-      and shows_answers(result.lines, business_days)
-      and result.closing == position_after(result.lines, result.lines.size, opening)
-      and result.closing.terms.quantity == opening.terms.quantity + changes.sum(shares_added)
-      and accounts_for_every_unit(result, opening)
+    is_statement_for(result, opening, changes, period, business_days)
   }
 
   claim every wanted: [Line] {
-    if are_lines_for(wanted, opening, changes, period) and shows_answers(wanted, business_days) {
+    if are_wanted(wanted, opening, changes, period, business_days) {
       succeeds and result.lines == wanted
     }
   }
@@ -77,29 +73,12 @@ fn draw_up(opening: Position, changes: [Change], period: Period, business_days: 
   by_day = changes_by_day(changes, period)
   var lines = List<Line>(), books = Books.new(opening), date = period.start
   for at, is_business_day in business_days {
-    invariant lines.size == at and shows_answers(lines, business_days)
-    invariant is_drawn_day_by_day(lines, opening, changes, period.start)
-    invariant every line in lines { posts_only_when_open(line) }
-    invariant books.position == position_after(lines, at, opening)
-    invariant date == date_of_epoch_day(first + at)
-    invariant books.position.terms.quantity == quantity_before(date, opening, changes)
-    invariant books.adds_up(lines, opening)
-    invariant every wanted: [Line] {
-      if are_lines_for(wanted, opening, changes, period) and shows_answers(wanted, business_days) {
-        lines == wanted[..at]
-      }
-    }
+    invariant lines.size == at and date == date_of_epoch_day(first + at)
+    invariant is_drawn_so_far(lines, books, opening, changes, period, business_days)
+
+    proof before_a_day(lines, books, opening, changes, period, business_days)
 
     next_date = Date.from_day_number(first + at + 1)
-    prove every wanted: [Line] {
-      if are_lines_for(wanted, opening, changes, period) and shows_answers(wanted, business_days) {
-        books.can_take(wanted[at], changes, date, is_business_day)
-      }
-    } by {
-      next_line_is_wanted(wanted, lines, opening, changes, period)
-    }
-
-    proof one_more_day(date, opening, changes, next_date)
     line = books.book_day(date, next_date, is_business_day, by_day[at], proof_only(changes))
     proof one_more_line(lines, line, opening, changes, period.start)
     lines.push(line)
