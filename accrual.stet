@@ -6,9 +6,9 @@ must be proved
 must not panic
 must terminate
 
-part proofs/statement
 part src/books, src/changes, src/position, src/statement, src/statement_types
-part src/definitions, src/statement_definitions
+part src/plain_definitions, src/statement_definitions
+part proofs/accrual/draw_up_definitions, proofs/accrual/draw_up_lemmas
 
 import json { Json }
 import time { Date, date_of_epoch_day, epoch_day }

@@ -1,7 +1,7 @@
 // Rules that follow from the package's claims. This file is only here to be proved.
 must be proved
 
-part proofs/lemmas, proofs/statement_lemmas
+part proofs/proved/plain_lemmas, proofs/proved/statement_lemmas, proofs/proved/textbook_lemmas
 
 import json { Json }
 import time { Date, date_of_epoch_day, epoch_day }

@@ -1,43 +1,5 @@
-// The inductions that the rules in proved.stet rest on.
+// Shows that a plain accrual's ticks and parts come to what the textbook formulas give.
 part of proved
-
-proof fn halves_fit(loan: Loan, period: Period, middle: Date, calendar: readonly fn(Date) -> Bool) {
-  require period.start <= middle <= period.end
-
-  all_ticks = loan.ticks_between(epoch_day(period.start), epoch_day(period.end), calendar)
-  early_ticks = loan.ticks_between(epoch_day(period.start), epoch_day(middle), calendar)
-  late_ticks = loan.ticks_between(epoch_day(middle), epoch_day(period.end), calendar)
-  claim early_ticks + late_ticks == all_ticks
-  claim if fits_128_bits(loan.parts_per_tick() * all_ticks) {
-    fits_128_bits(loan.parts_per_tick() * early_ticks)
-      and fits_128_bits(loan.parts_per_tick() * late_ticks)
-  }
-
-  less_time_fits(loan.parts_per_tick(), early_ticks, all_ticks)
-
-  // The late half fits for the same reason.
-  less_time_fits(loan.parts_per_tick(), late_ticks, all_ticks)
-}
-
-proof fn bookings_join(early: [Booking], late: [Booking], loan: Loan, carry_in: Carry) {
-  require is_booked_day_by_day(early, loan, carry_in)
-  require is_booked_day_by_day(late, loan, carry_after(early, carry_in))
-
-  claim is_booked_day_by_day(early + late, loan, carry_in)
-}
-
-proof fn same_days_book_the_same(a: [Booking], b: [Booking], loan: Loan, carry_in: Carry) {
-  require a.size == b.size
-  require every at in 0..a.size {
-    a[at].date == b[at].date and a[at].is_accruing == b[at].is_accruing
-  }
-
-  require is_booked_day_by_day(a, loan, carry_in), is_booked_day_by_day(b, loan, carry_in)
-
-  claim a == b
-
-  prove every at in 0..a.size { a[at] == b[at] }
-}
 
 spec fn parts_earned(loan: Loan, period: Period) -> Int {
   loan.parts_per_tick()

@@ -1,4 +1,4 @@
-// The terms that the package's claims are written in. Their arithmetic is exact.
+// The terms that the claims of `accrue` and `accrue_on` are written in. Their arithmetic is exact.
 part of accrual
 
 pub spec fn Loan.parts_per_tick(self) -> Int { @quantity * @price.units * @rate.units }

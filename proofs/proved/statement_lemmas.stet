@@ -1,4 +1,4 @@
-// What the rules about a statement in proved.stet rest on.
+// The lemmas behind proved.stet's rules about a statement.
 part of proved
 
 proof fn accrue_one_day(loan: Loan, day: Period, carry_in: Carry) {
