@@ -1,6 +1,9 @@
-// Rules that follow from the package's claims. This file is only here to be proved.
+// What the package promises beyond the claims on its calls: first of plain accruals, then of
+// statements, and then of saving. Each rule is its comment and its claims, and any lines after
+// those are its proof. This file is only here to be proved, and proofs/README.md maps the rest.
 must be proved
 
+part proofs/proved/stand_ins, proofs/proved/textbook_formulas, proofs/proved/vocabulary
 part proofs/proved/plain_lemmas, proofs/proved/statement_lemmas, proofs/proved/textbook_lemmas
 
 import json { Json }
@@ -14,6 +17,64 @@ import ./accrual {
 import ./proofs/fractions { nothing_more_cancels }
 import ./src/day_count { day_ticks, thirty_360_position, ticks_per_year }
 import ./src/fixed_point { fits_128_bits, fraction_in, less_time_fits }
+
+// Plain accruals
+
+// A new loan's total is what you'd work out by hand, rounded toward zero. This doesn't mention
+// ticks or parts, so it would catch a slip in their scale.
+pub proof fn total_is_the_textbook_one(loan: Loan, period: Period) {
+  earned = textbook_earnings(loan, period)
+  claim if accrue(loan, period, Carry.zero()) returns accrued {
+    accrued.total == earned.above / earned.below
+  }
+
+  if period.start <= period.end {
+    parts_are_the_textbook_earnings(loan, period)
+    same_fraction(parts_earned(loan, period), parts_per_unit, earned.above, earned.below)
+  }
+}
+
+// The limit of 128 bits, in minor units. A finer scale would refuse loans that accrue today, and
+// the claims that count in parts wouldn't notice.
+pub proof fn only_huge_earnings_are_refused(loan: Loan, period: Period, carry_in: Carry) {
+  require period.start <= period.end
+
+  earned = textbook_earnings(loan, period)
+  claim if earned.above.abs() <= 2_122_000_000_000_000_000 * earned.below {
+    accrue(loan, period, carry_in) returns _
+  }
+
+  claim if earned.above.abs() >= 2_123_000_000_000_000_000 * earned.below {
+    accrue(loan, period, carry_in) fails :too_large
+  }
+
+  parts_are_the_textbook_earnings(loan, period)
+}
+
+// Whatever is carried in, nobody pays on a day that doesn't accrue, or pays in the wrong direction.
+pub proof fn no_wrong_charge(
+  loan: Loan,
+  period: Period,
+  carry_in: Carry,
+  calendar: readonly fn(Date) -> Bool,
+) {
+  claim if accrue_on(loan, period, carry_in, calendar) returns accrued {
+    every booking in accrued.bookings {
+      (if not calendar(booking.date) { booking.amount == 0 })
+        and (if loan.rate >= 0 { booking.amount >= 0 })
+        and (if loan.rate <= 0 { booking.amount <= 0 })
+    }
+  }
+}
+
+// The same, for the call that has no calendar.
+pub proof fn no_wrong_charge_from_accrue(loan: Loan, period: Period, carry_in: Carry) {
+  claim if accrue(loan, period, carry_in) returns accrued {
+    every booking in accrued.bookings {
+      (if loan.rate >= 0 { booking.amount >= 0 }) and (if loan.rate <= 0 { booking.amount <= 0 })
+    }
+  }
+}
 
 // The two calls agree when the calendar leaves no day out.
 pub proof fn accrue_is_accrue_on_every_day(loan: Loan, period: Period, carry_in: Carry) {
@@ -84,155 +145,7 @@ pub proof fn splitting_changes_nothing_for_accrue(
   }
 }
 
-// Whatever is carried in, nobody pays on a day that doesn't accrue, or pays in the wrong direction.
-pub proof fn no_wrong_charge(
-  loan: Loan,
-  period: Period,
-  carry_in: Carry,
-  calendar: readonly fn(Date) -> Bool,
-) {
-  claim if accrue_on(loan, period, carry_in, calendar) returns accrued {
-    every booking in accrued.bookings {
-      (if not calendar(booking.date) { booking.amount == 0 })
-        and (if loan.rate >= 0 { booking.amount >= 0 })
-        and (if loan.rate <= 0 { booking.amount <= 0 })
-    }
-  }
-}
-
-// The same, for the call that has no calendar.
-pub proof fn no_wrong_charge_from_accrue(loan: Loan, period: Period, carry_in: Carry) {
-  claim if accrue(loan, period, carry_in) returns accrued {
-    every booking in accrued.bookings {
-      (if loan.rate >= 0 { booking.amount >= 0 }) and (if loan.rate <= 0 { booking.amount <= 0 })
-    }
-  }
-}
-
-// A new loan's total is what you'd work out by hand, rounded toward zero. This doesn't mention
-// ticks or parts, so it would catch a slip in their scale.
-pub proof fn total_is_the_textbook_one(loan: Loan, period: Period) {
-  earned = textbook_earnings(loan, period)
-  claim if accrue(loan, period, Carry.zero()) returns accrued {
-    accrued.total == earned.above / earned.below
-  }
-
-  if period.start <= period.end {
-    parts_are_the_textbook_earnings(loan, period)
-    same_fraction(parts_earned(loan, period), parts_per_unit, earned.above, earned.below)
-  }
-}
-
-// The limit of 128 bits, in minor units. A finer scale would refuse loans that accrue today, and
-// the claims that count in parts wouldn't notice.
-pub proof fn only_huge_earnings_are_refused(loan: Loan, period: Period, carry_in: Carry) {
-  require period.start <= period.end
-
-  earned = textbook_earnings(loan, period)
-  claim if earned.above.abs() <= 2_122_000_000_000_000_000 * earned.below {
-    accrue(loan, period, carry_in) returns _
-  }
-
-  claim if earned.above.abs() >= 2_123_000_000_000_000_000 * earned.below {
-    accrue(loan, period, carry_in) fails :too_large
-  }
-
-  parts_are_the_textbook_earnings(loan, period)
-}
-
-spec data Fraction { above: Int, below: Int }
-
-// The formulas divide by these, so they go by a price's and a rate's value, whatever their places.
-const one_minor_unit: MinorUnits = 1
-const hundred_percent: BasisPoints = 10_000
-
-// What a loan earns in a period, in minor units.
-spec fn textbook_earnings(loan: Loan, period: Period) -> Fraction {
-  years = textbook_years(loan.day_count, period.start, period.end)
-  Fraction {
-    above: loan.quantity * loan.price.units * loan.rate.units * years.above,
-    below: one_minor_unit.units * hundred_percent.units * years.below,
-  }
-}
-
-spec fn textbook_years(day_count: DayCount, start: Date, end: Date) -> Fraction {
-  claim result.below > 0
-
-  match day_count {
-    :actual_360 => Fraction { above: time.days_between(start, end), below: 360 }
-    :actual_365 => Fraction { above: time.days_between(start, end), below: 365 }
-    :thirty_360 => {
-      days = 360 * (end.year - start.year)
-        + 30 * (end.month - start.month)
-        + min(end.day, 30)
-        - min(start.day, 30)
-      Fraction { above: days, below: 360 }
-    }
-    :actual_actual => {
-      // The rest of the first year and the start of the last are each divided by the length of
-      // their own year, and each year between them counts for 1.
-      (first, last) = (year_length(start.year), year_length(end.year))
-      above = (first - days_into_year(start)) * last
-        + (end.year - start.year - 1) * first * last
-        + days_into_year(end) * first
-      Fraction { above, below: first * last }
-    }
-  }
-}
-
-spec fn year_length(year: Int) -> Int {
-  if time.is_leap_year(year) { 366 } else { 365 }
-}
-
-spec fn days_into_year(date: Date) -> Int {
-  epoch_day(date) - epoch_day(Date { year: date.year, month: 1, day: 1 })
-}
-
-pub data SavedCarry is Json { carry: Carry }
-
-// Every carry can be saved and restored: as two numbers, as text or as JSON.
-pub proof fn a_saved_carry_is_restored(carry: Carry) {
-  claim Carry.of(carry.parts, parts_per_unit) == carry
-  claim Carry.read("{carry}") == carry
-  claim json.try_decode<SavedCarry>(json.encode(SavedCarry { carry })) == SavedCarry { carry }
-}
-
-// No factor divides both numbers in a carry's text.
-pub proof fn a_carry_is_written_in_lowest_terms(carry: Carry, factor: Int) {
-  require factor > 1
-
-  claim fraction_in("{carry}") is some((above, below))
-    and (above % factor != 0 or below % factor != 0)
-
-  nothing_more_cancels(carry.parts, parts_per_unit, factor)
-}
-
-pub data CalendarFailure { code: Int }
-
-// A generic function is only proved for the types that it's called with, so this call has
-// accrue_on's claims proved for a calendar that can fail.
-pub fn accrue_on_failing_calendar(
-  loan: Loan,
-  period: Period,
-  carry_in: Carry,
-  calendar: readonly fn(Date) -> Bool fails CalendarFailure,
-) -> accrual.Accrual fails accrual.Refusal | CalendarFailure {
-  accrue_on(loan, period, carry_in, calendar)
-}
-
-// The same, for a statement.
-pub fn statement_with_failing_calendar(
-  opening: Position,
-  changes: [Change],
-  period: Period,
-  calendar: readonly fn(Date) -> Bool fails CalendarFailure,
-) -> accrual.Statement fails accrual.StatementRefusal | CalendarFailure {
-  statement(opening, changes, period, calendar)
-}
-
-pub proof fn a_saved_position_is_restored(position: Position) {
-  claim json.try_decode<Position>(json.encode(position)) == position
-}
+// Statements
 
 // Whatever days the calendar closes, a day's fee and rebate are what `accrue` gives for that day.
 pub proof fn each_day_is_what_accrue_gives(
@@ -264,18 +177,27 @@ pub proof fn each_day_is_what_accrue_gives(
   }
 }
 
-spec fn fee_loan(line: Line) -> Loan {
-  terms = line.terms
-  Loan {
-    quantity: terms.quantity,
-    price: terms.price,
-    rate: terms.fee_rate,
-    day_count: terms.day_count,
-  }
-}
+// A month to date is the bill that the desk would add up by hand: no amount is missed, or billed in
+// another month. If the month began before the period, the opening position gives its earlier days.
+pub proof fn month_to_date_is_the_months_sum(
+  opening: Position,
+  changes: [Change],
+  period: Period,
+  calendar: readonly fn(Date) -> Bool,
+  side: Side,
+  at: Size,
+) {
+  require at < epoch_day(period.end) - epoch_day(period.start)
 
-spec fn rebate_loan(line: Line) -> Loan {
-  Loan { ..fee_loan(line), price: line.cash_per_share, rate: line.terms.rebate_rate }
+  claim if statement(opening, changes, period, calendar) returns drawn {
+    line = drawn.lines[at]
+    side.entry(line).month_to_date
+      == side.bill(line.date, drawn.lines[..at + 1], opening, period.start)
+  }
+
+  if statement(opening, changes, period, calendar) returns drawn {
+    month_adds_up(drawn.lines, opening, changes, period, side, at)
+  }
 }
 
 // If a statement is given, then so are its two parts, with the same lines and closing position.
@@ -315,10 +237,6 @@ pub proof fn splitting_a_statement_changes_nothing(
   }
 }
 
-spec fn changes_in(changes: [Change], period: Period) -> [Change] {
-  changes.filter(change => period.has(change.date))
-}
-
 // A loan whose closing position is passed on has one line for each day, whatever period it's given
 // next. An empty period closes with its opening position, so this holds along any run of periods.
 pub proof fn no_day_is_skipped_or_accrued_twice(
@@ -347,48 +265,26 @@ pub proof fn no_day_is_skipped_or_accrued_twice(
   }
 }
 
-// A month to date is the bill that the desk would add up by hand: no amount is missed, or billed in
-// another month. If the month began before the period, the opening position gives its earlier days.
-pub proof fn month_to_date_is_the_months_sum(
-  opening: Position,
-  changes: [Change],
-  period: Period,
-  calendar: readonly fn(Date) -> Bool,
-  side: Side,
-  at: Size,
-) {
-  require at < epoch_day(period.end) - epoch_day(period.start)
+// Saving
 
-  claim if statement(opening, changes, period, calendar) returns drawn {
-    line = drawn.lines[at]
-    side.entry(line).month_to_date
-      == side.bill(line.date, drawn.lines[..at + 1], opening, period.start)
-  }
-
-  if statement(opening, changes, period, calendar) returns drawn {
-    month_adds_up(drawn.lines, opening, changes, period, side, at)
-  }
+// Every carry can be saved and restored: as two numbers, as text or as JSON.
+pub proof fn a_saved_carry_is_restored(carry: Carry) {
+  claim Carry.of(carry.parts, parts_per_unit) == carry
+  claim Carry.read("{carry}") == carry
+  claim json.try_decode<SavedCarry>(json.encode(SavedCarry { carry })) == SavedCarry { carry }
 }
 
-pub type Side = fee | rebate
+// No factor divides both numbers in a carry's text.
+pub proof fn a_carry_is_written_in_lowest_terms(carry: Carry, factor: Int) {
+  require factor > 1
 
-spec fn Side.entry(self, line: Line) -> Entry {
-  if self is :fee { line.fee } else { line.rebate }
+  claim fraction_in("{carry}") is some((above, below))
+    and (above % factor != 0 or below % factor != 0)
+
+  nothing_more_cancels(carry.parts, parts_per_unit, factor)
 }
 
-spec fn Side.leg(self, position: Position) -> Leg {
-  if self is :fee { position.fee } else { position.rebate }
+// Every position is restored exactly from its JSON.
+pub proof fn a_saved_position_is_restored(position: Position) {
+  claim json.try_decode<Position>(json.encode(position)) == position
 }
-
-// What has accrued in a date's calendar month, before `start` and in these lines from then on.
-spec fn Side.bill(self, date: Date, lines: [Line], opening: Position, start: Date) -> Int? {
-  began_earlier = is_same_month(start, date) and start.day > 1
-  earlier = if began_earlier { try @leg(opening).month_to_date } else { 0 }
-  earlier + @accrued_in_month(date, lines)
-}
-
-spec fn Side.accrued_in_month(self, date: Date, lines: [Line]) -> Int {
-  lines.sum(line => if is_same_month(line.date, date) { @entry(line).amount } else { 0 })
-}
-
-spec fn is_same_month(a: Date, b: Date) -> Bool { a.year == b.year and a.month == b.month }
