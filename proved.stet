@@ -9,10 +9,10 @@ part proofs/proved/plain_lemmas, proofs/proved/statement_lemmas, proofs/proved/t
 import json { Json }
 import time { Date, date_of_epoch_day, epoch_day }
 import ./accrual {
-  BasisPoints, Booking, Carry, Change, DayCount, Entry, Leg, Line, Loan, MinorUnits, Period,
-  Position, accrue, accrue_on, carry_after, is_booked_day_by_day, parts_per_unit, are_lines_for,
-  changes_on, is_drawn_day_by_day, parts_fit, shows_calendar, position_after, products_fit,
-  statement,
+  Accrual, BasisPoints, Booking, Carry, Change, DayCount, Entry, Leg, Line, Loan, MinorUnits,
+  Period, Position, accrue, accrue_on, carry_after, is_booked_day_by_day, parts_per_unit,
+  are_lines_for, changes_on, is_drawn_day_by_day, parts_fit, shows_calendar, position_after,
+  products_fit, statement,
 }
 import ./proofs/fractions { nothing_more_cancels }
 import ./src/day_count { day_ticks, thirty_360_position, ticks_per_year }
@@ -105,18 +105,10 @@ pub proof fn splitting_changes_nothing(
   claim if accrue_on(loan, period, carry_in, calendar) returns whole {
     early = accrue_on(loan, Period { ..period, end: middle }, carry_in, calendar)
     late = accrue_on(loan, Period { ..period, start: middle }, early.carry, calendar)
-    early.bookings + late.bookings == whole.bookings
-      and early.total + late.total == whole.total
-      and late.carry == whole.carry
+    make_up_the_whole(early, late, whole)
   }
 
-  halves_fit(loan, period, middle, calendar)
-  if accrue_on(loan, period, carry_in, calendar) returns whole {
-    early = accrue_on(loan, Period { ..period, end: middle }, carry_in, calendar)
-    late = accrue_on(loan, Period { ..period, start: middle }, early.carry, calendar)
-    bookings_join(early.bookings, late.bookings, loan, carry_in)
-    same_days_book_the_same(early.bookings + late.bookings, whole.bookings, loan, carry_in)
-  }
+  a_period_splits(loan, period, middle, carry_in, calendar)
 }
 
 // The same, for the call that has no calendar.
@@ -131,17 +123,14 @@ pub proof fn splitting_changes_nothing_for_accrue(
   claim if accrue(loan, period, carry_in) returns whole {
     early = accrue(loan, Period { ..period, end: middle }, carry_in)
     late = accrue(loan, Period { ..period, start: middle }, early.carry)
-    early.bookings + late.bookings == whole.bookings
-      and early.total + late.total == whole.total
-      and late.carry == whole.carry
+    make_up_the_whole(early, late, whole)
   }
 
-  halves_fit(loan, period, middle, _ => true)
-  if accrue(loan, period, carry_in) returns whole {
-    early = accrue(loan, Period { ..period, end: middle }, carry_in)
-    late = accrue(loan, Period { ..period, start: middle }, early.carry)
-    bookings_join(early.bookings, late.bookings, loan, carry_in)
-    same_days_book_the_same(early.bookings + late.bookings, whole.bookings, loan, carry_in)
+  a_period_splits(loan, period, middle, carry_in, _ => true)
+  accrue_is_accrue_on_every_day(loan, period, carry_in)
+  accrue_is_accrue_on_every_day(loan, Period { ..period, end: middle }, carry_in)
+  if accrue(loan, Period { ..period, end: middle }, carry_in) returns early {
+    accrue_is_accrue_on_every_day(loan, Period { ..period, start: middle }, early.carry)
   }
 }
 

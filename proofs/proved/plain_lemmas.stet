@@ -1,6 +1,32 @@
 // The lemmas behind proved.stet's rules on splitting and comparing plain accruals.
 part of proved
 
+// Both rules on splitting use this. If one called the other instead, that one would then be proved
+// only for the calendar that it was passed.
+proof fn a_period_splits(
+  loan: Loan,
+  period: Period,
+  middle: Date,
+  carry_in: Carry,
+  calendar: readonly fn(Date) -> Bool,
+) {
+  require period.start <= middle <= period.end
+
+  claim if accrue_on(loan, period, carry_in, calendar) returns whole {
+    early = accrue_on(loan, Period { ..period, end: middle }, carry_in, calendar)
+    late = accrue_on(loan, Period { ..period, start: middle }, early.carry, calendar)
+    make_up_the_whole(early, late, whole)
+  }
+
+  halves_fit(loan, period, middle, calendar)
+  if accrue_on(loan, period, carry_in, calendar) returns whole {
+    early = accrue_on(loan, Period { ..period, end: middle }, carry_in, calendar)
+    late = accrue_on(loan, Period { ..period, start: middle }, early.carry, calendar)
+    bookings_join(early.bookings, late.bookings, loan, carry_in)
+    same_days_book_the_same(early.bookings + late.bookings, whole.bookings, loan, carry_in)
+  }
+}
+
 proof fn halves_fit(loan: Loan, period: Period, middle: Date, calendar: readonly fn(Date) -> Bool) {
   require period.start <= middle <= period.end
 

@@ -13,7 +13,7 @@ pub fn accrue_on_failing_calendar(
   period: Period,
   carry_in: Carry,
   calendar: readonly fn(Date) -> Bool fails CalendarFailure,
-) -> accrual.Accrual fails accrual.Refusal | CalendarFailure {
+) -> Accrual fails accrual.Refusal | CalendarFailure {
   accrue_on(loan, period, carry_in, calendar)
 }
 

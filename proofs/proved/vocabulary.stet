@@ -1,6 +1,13 @@
 // The terms that proved.stet's rules are written in, other than the textbook formulas.
 part of proved
 
+// Two pieces of a period, one after the other, have the whole period's bookings, total and carry.
+spec fn make_up_the_whole(early: Accrual, late: Accrual, whole: Accrual) -> Bool {
+  early.bookings + late.bookings == whole.bookings
+    and early.total + late.total == whole.total
+    and late.carry == whole.carry
+}
+
 // The loan on which a line's fee accrues.
 spec fn fee_loan(line: Line) -> Loan {
   terms = line.terms
