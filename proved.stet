@@ -11,11 +11,11 @@ import time { Date, date_of_epoch_day, epoch_day }
 import ./accrual {
   Accrual, BasisPoints, Booking, Carry, Change, DayCount, Entry, Leg, Line, Loan, MinorUnits,
   Period, Position, accrue, accrue_on, carry_after, is_booked_day_by_day, parts_per_unit,
-  are_lines_for, changes_on, is_drawn_day_by_day, parts_fit, shows_calendar, position_after,
-  products_fit, statement,
+  are_lines_for, changes_on, is_drawn_day_by_day, products_fit_in_each_piece, shows_calendar,
+  position_after, products_fit, statement,
 }
 import ./proofs/fractions { nothing_more_cancels }
-import ./src/day_count { day_ticks, thirty_360_position, ticks_per_year }
+import ./src/day_count { day_ticks, thirty_360_day_number, ticks_per_year }
 import ./src/fixed_point { fits_128_bits, fraction_in, less_time_fits }
 
 // Plain accruals
@@ -92,7 +92,7 @@ pub proof fn accrue_is_accrue_on_every_day(loan: Loan, period: Period, carry_in:
   }
 }
 
-// If a period can be accrued, then so can its two halves, and they give the same bookings.
+// If a period can be accrued, then so can its two pieces, and they give the same bookings.
 pub proof fn splitting_changes_nothing(
   loan: Loan,
   period: Period,
@@ -189,7 +189,7 @@ pub proof fn month_to_date_is_the_months_sum(
   }
 }
 
-// If a statement is given, then so are its two parts, with the same lines and closing position.
+// If a statement is given, then so are its two pieces, with the same lines and closing position.
 pub proof fn splitting_a_statement_changes_nothing(
   opening: Position,
   changes: [Change],
@@ -215,12 +215,12 @@ pub proof fn splitting_a_statement_changes_nothing(
     prove shows_calendar(whole.lines[..days], calendar)
       and shows_calendar(whole.lines[days..], calendar)
 
-    // Each half of the whole's lines meets the rules for its part, so they're what that part gives.
+    // Each piece of the whole's lines meets the rules for its days, so a call for those gives it.
     early = statement(opening, changes_in(changes, first), first, calendar)
     prove early.lines == whole.lines[..days]
     prove early.closing == position_after(whole.lines, days, opening)
 
-    // The second part opens where the whole stood on that day, month to date and all.
+    // The second piece opens where the whole stood on that day, month to date and all.
     late = statement(early.closing, changes_in(changes, second), second, calendar)
     prove late.lines == whole.lines[days..]
   }

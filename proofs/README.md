@@ -23,8 +23,8 @@ they hold.
 - **test/importer.sh** proves what still holds for a calendar that reads from a port.
 
 src/day_count.stet and src/collateral.stet each keep a definition beside the code that claims to
-match it. No definition shares its arithmetic with the code that it checks, even where they look
-alike, since one slip would then change both.
+match it. Never merge a definition with the code that it checks, however alike they look,
+since one slip would then change both.
 
 Don't call a rule in proved.stet that takes a calendar from another proof. It would still pass, but
 would be proved only for the calendars that it's passed. Have both use a private lemma instead.

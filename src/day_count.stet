@@ -47,18 +47,18 @@ pub spec fn day_ticks(day_count: DayCount, date: Date) -> Int {
     :actual_actual => ticks_per_year / if time.is_leap_year(date.year) { 366 } else { 365 }
     :thirty_360 => {
       next = if date.day < time.month_length(date.year, date.month) {
-        thirty_360_position(date.year, date.month, date.day + 1)
+        thirty_360_day_number(date.year, date.month, date.day + 1)
       } else {
-        thirty_360_position(date.year, date.month + 1, 1)
+        thirty_360_day_number(date.year, date.month + 1, 1)
       }
 
-      (next - thirty_360_position(date.year, date.month, date.day)) * (ticks_per_year / 360)
+      (next - thirty_360_day_number(date.year, date.month, date.day)) * (ticks_per_year / 360)
     }
   }
 }
 
-// Under 30E/360, the days between two dates are the difference of their positions.
-pub spec fn thirty_360_position(year: Int, month: Int, day: Int) -> Int {
+// Under 30E/360, the days between two dates are the difference of these numbers.
+pub spec fn thirty_360_day_number(year: Int, month: Int, day: Int) -> Int {
   360 * year + 30 * month + min(day, 30)
 }
 

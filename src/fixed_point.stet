@@ -160,7 +160,7 @@ pub fn Earnings.settle(self, carry: Carry) -> Settlement {
   Settlement { amount: sign * units, carry: Carry { parts: sign * parts } }
 }
 
-// If a period's product fits, then so does that of any part of it.
+// If a period's product fits, then so does that of any piece of it.
 pub proof fn less_time_fits(parts_per_tick: Int, fewer: Int, more: Int) {
   require 0 <= fewer <= more
 

@@ -11,7 +11,7 @@ pub fn statement<E>(
   period: Period,
   calendar: readonly fn(Date) -> Bool fails E,
 ) -> Statement fails StatementRefusal | E {
-  // The proof about splitting needs this, to know that the calls for both parts return.
+  // The proof about splitting needs this, to know that the calls for both pieces return.
   claim never panics
   claim if fails StatementRefusal(refusal) { refusal.applies(opening, changes, period) }
   claim if succeeds {

@@ -64,7 +64,7 @@ proof fn products_are_not_negative(lines: [Line]) {
   claim lines.sum(line => line.rebate_product().abs()) >= 0
 }
 
-internal proof fn parts_fit(lines: [Line], days: Int) {
+internal proof fn products_fit_in_each_piece(lines: [Line], days: Int) {
   require 0 <= days <= lines.size, products_fit(lines)
 
   claim products_fit(lines[..days]) and products_fit(lines[days..])
@@ -90,7 +90,7 @@ proof fn next_line_is_wanted(
   claim fits_128_bits(lines.sum(done => done.fee_product().abs()) + line.fee_product().abs())
   claim fits_128_bits(lines.sum(done => done.rebate_product().abs()) + line.rebate_product().abs())
 
-  parts_fit(wanted, lines.size + 1)
+  products_fit_in_each_piece(wanted, lines.size + 1)
 }
 
 // Before `draw_up` books a day, the books can take the line that's wanted, and the day's changes

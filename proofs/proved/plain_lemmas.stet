@@ -18,7 +18,7 @@ proof fn a_period_splits(
     make_up_the_whole(early, late, whole)
   }
 
-  halves_fit(loan, period, middle, calendar)
+  both_pieces_fit(loan, period, middle, calendar)
   if accrue_on(loan, period, carry_in, calendar) returns whole {
     early = accrue_on(loan, Period { ..period, end: middle }, carry_in, calendar)
     late = accrue_on(loan, Period { ..period, start: middle }, early.carry, calendar)
@@ -27,7 +27,12 @@ proof fn a_period_splits(
   }
 }
 
-proof fn halves_fit(loan: Loan, period: Period, middle: Date, calendar: readonly fn(Date) -> Bool) {
+proof fn both_pieces_fit(
+  loan: Loan,
+  period: Period,
+  middle: Date,
+  calendar: readonly fn(Date) -> Bool,
+) {
   require period.start <= middle <= period.end
 
   all_ticks = loan.ticks_between(epoch_day(period.start), epoch_day(period.end), calendar)
@@ -41,7 +46,7 @@ proof fn halves_fit(loan: Loan, period: Period, middle: Date, calendar: readonly
 
   less_time_fits(loan.parts_per_tick(), early_ticks, all_ticks)
 
-  // The late half fits for the same reason.
+  // The late piece fits for the same reason.
   less_time_fits(loan.parts_per_tick(), late_ticks, all_ticks)
 }
 

@@ -25,7 +25,7 @@ proof fn each_product_fits(lines: [Line], at: Size) {
   sum_without(lines, at, line => line.rebate_product().abs())
 }
 
-proof fn a_part_keeps_its_changes(changes: [Change], period: Period, date: Date) {
+proof fn a_piece_keeps_its_changes(changes: [Change], period: Period, date: Date) {
   require period.has(date)
 
   claim changes_on(changes_in(changes, period), date) == changes_on(changes, date)
@@ -38,7 +38,7 @@ proof fn has_each_of_its_days(period: Period, day: Int) {
 }
 
 // A run of a statement's lines follows from the position before it, and from its own changes.
-proof fn a_part_follows(
+proof fn a_piece_is_drawn_day_by_day(
   lines: [Line],
   opening: Position,
   changes: [Change],
@@ -56,12 +56,12 @@ proof fn a_part_follows(
     lines[from + at].follows(position_after(lines[from..to], at, before), changes_in(changes, span))
   } by {
     has_each_of_its_days(span, epoch_day(span.start) + at)
-    a_part_keeps_its_changes(changes, span, lines[from + at].date)
+    a_piece_keeps_its_changes(changes, span, lines[from + at].date)
   }
 }
 
 // The position after a period's first days may start on the next of them.
-proof fn a_part_follows_on(
+proof fn the_late_piece_may_start(
   lines: [Line],
   opening: Position,
   changes: [Change],
@@ -95,10 +95,10 @@ proof fn lines_split(
     second,
   )
 
-  parts_fit(lines, days)
-  a_part_follows_on(lines, opening, changes, period, middle)
-  a_part_follows(lines, opening, changes, period.start, first)
-  a_part_follows(lines, opening, changes, period.start, second)
+  products_fit_in_each_piece(lines, days)
+  the_late_piece_may_start(lines, opening, changes, period, middle)
+  a_piece_is_drawn_day_by_day(lines, opening, changes, period.start, first)
+  a_piece_is_drawn_day_by_day(lines, opening, changes, period.start, second)
 }
 
 proof fn has_a_line_for_each_day(

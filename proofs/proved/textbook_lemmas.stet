@@ -34,7 +34,10 @@ proof fn whole_years_and_days(start: Date, end: Date) {
   claim (ticks_until(end) - ticks_until(start)) * years.below == years.above * ticks_per_year
 }
 
-spec fn position_of(date: Date) -> Int { thirty_360_position(date.year, date.month, date.day) }
+// Under 30/360, the days from a fixed origin to a date.
+spec fn thirty_360_days_until(date: Date) -> Int {
+  thirty_360_day_number(date.year, date.month, date.day)
+}
 
 // Under actual/actual, the ticks from the start of year 0 to a date.
 spec fn ticks_until(date: Date) -> Int {
@@ -53,9 +56,9 @@ proof fn ticks_add_up(loan: Loan, first: time.DayNumber, end: time.DayNumber) {
   }
 
   claim if loan.day_count is :thirty_360 {
-    ticks
-      == (position_of(date_of_epoch_day(end)) - position_of(date_of_epoch_day(first)))
-        * (ticks_per_year / 360)
+    days = thirty_360_days_until(date_of_epoch_day(end))
+      - thirty_360_days_until(date_of_epoch_day(first))
+    ticks == days * (ticks_per_year / 360)
   }
 
   if first < end {
@@ -69,7 +72,7 @@ proof fn ticks_of_one_day(date: Date, next: Date) {
 
   claim day_ticks(:actual_actual, date) == ticks_until(next) - ticks_until(date)
   claim day_ticks(:thirty_360, date)
-    == (position_of(next) - position_of(date)) * (ticks_per_year / 360)
+    == (thirty_360_days_until(next) - thirty_360_days_until(date)) * (ticks_per_year / 360)
 
   following = if date.day < time.month_length(date.year, date.month) {
     Date { ..date, day: date.day + 1 }
