@@ -121,6 +121,5 @@ proof fn before_a_day(
     == quantity_before(date, opening, changes) + changes_on(changes, date).sum(shares_added)
 
   time.epoch_day_round_trip(period.start)
-  time.epoch_day_round_trip(period.end)
   one_more_day(date, opening, changes, next_date)
 }

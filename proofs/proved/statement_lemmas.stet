@@ -143,10 +143,14 @@ proof fn month_adds_up(
     == side.bill(line.date, lines[..at + 1], opening, period.start)
 
   time.epoch_day_round_trip(period.start)
+
+  // This gives the line's month to date in terms of the day before's.
   prove line.follows(position_after(lines, at, opening), changes)
   if line.date.day == 1 {
     // The earlier lines have earlier dates. Without this, the proof needs a long search.
     has_a_line_for_each_day(lines, opening, changes, period)
+
+    // So none of them is in this month.
     nothing_before_the_first(lines[..at], line.date, side)
   } else if at > 0 {
     month_of_next_day(lines[at - 1].date, line.date)
